@@ -1,0 +1,65 @@
+// These tests run the real main on a simulated network and clock, so a wait takes no time and a
+// race can be repeated.
+import tasks
+import server/scenarios { checkpoint, send_sigterm, wait, write_bytes }
+
+fn with_server(scenario: fn()) {
+  scenarios.run(main, settings: ["--listen", "127.0.0.1:8090"], scenario)
+}
+
+// Sends text on the named connection, which stays open, and returns what arrives within a second.
+fn send(connection: Str, text: Str) -> Text {
+  write_bytes(connection, text, 1s).bytes().utf8_lossy()
+}
+
+fn receive(connection: Str) -> Text { send(connection, "") }
+
+// Joins on a connection that has the guest's name, and returns the token.
+fn join(name: Str) -> Text {
+  send(name, "join {name}\n").trim().strip_prefix("ok ") else panic("{name} couldn't join")
+}
+
+test "each guest has a name and a token of their own" with scenarios {
+  with_server(() => {
+    expect join("ann") != join("bob")
+    expect send("other", "join Ann\n") == "error name_taken\n"
+    expect send("ann", "join cat\n") == "error already_joined\n"
+  })
+}
+
+test "of the phones that ask for a name at once, one gets it" with scenarios {
+  with_server(() => {
+    replies = simulate(only: [], () => tasks.map_index(3, i => send("phone-{i}", "join ann\n")))
+    expect replies.count(reply => reply.starts_with("ok ")) == 1
+    expect replies.count(reply => reply == "error name_taken\n") == 2
+  })
+}
+
+test "a line that isn't a command closes the connection" with scenarios {
+  with_server(() => {
+    reply = write_bytes("a", "dance\njoin ann\n", 1s)
+    expect reply.bytes() == "error unknown_command\n"
+    expect reply.is_closed()
+    expect send("b", "x".repeat(2_000)) == "bye line_too_long\n"
+  })
+}
+
+test "a guest may stay silent, and a stranger may not" with scenarios {
+  with_server(() => {
+    _ = join("ann")
+    expect receive("stranger") == ""
+    wait(2m)
+    expect receive("stranger") == "bye idle\n"
+    expect send("ann", "join ann\n") == "error already_joined\n"
+  })
+}
+
+test "a shutdown doesn't wait for an idle guest" with scenarios {
+  with_server(() => {
+    _ = join("ann")
+    since = checkpoint()
+    send_sigterm()
+    expect since.exit_codes() == [0]
+    expect checkpoint().at - since.at < 1000
+  })
+}

@@ -1,0 +1,8 @@
+// Why a request was refused. The phone is told the case's name, and nothing changes.
+pub type Refusal =
+  | unknown_command
+  | bad_arguments
+  | bad_name
+  | name_taken
+  | party_full
+  | already_joined
