@@ -1,0 +1,37 @@
+import ./songs { Track }
+
+const no_time: Times = [0; max_guests]
+
+// Each row is a guest's seat, a length in minutes and an artist. The ids count up from 1.
+fn songs_of(rows: [(Int, Int, Str)]) -> List<Song> {
+  List.filled_by(rows.size, at => {
+    (guest, minutes, artist) = rows[at]
+    Song(at + 1, guest, "guest", Track { artist, title: "title", length: minutes * 60_000 })
+  })
+}
+
+fn ids(songs: [Song]) -> List<Int> { songs.map(song => song.id) }
+
+expect plan([], 0, no_time).is_empty()
+
+test "a guest with many songs takes turns with one who has few" {
+  songs = songs_of([(0, 3, "a"), (0, 3, "b"), (0, 3, "c"), (0, 3, "d"), (1, 3, "e"), (1, 3, "f")])
+  expect ids(plan(songs, 0, no_time)) == [1, 5, 2, 6, 3, 4]
+}
+
+test "it's time that's shared, and not turns" {
+  songs = songs_of([(0, 7, "a"), (0, 7, "b"), (1, 2, "c"), (1, 2, "d"), (1, 4, "e"), (1, 2, "f")])
+  expect ids(plan(songs, 0, no_time)) == [1, 3, 4, 5, 2, 6]
+}
+
+test "time that a guest has already had counts" {
+  var times = no_time
+  times[0] = 5 * 60_000
+  songs = songs_of([(0, 3, "a"), (1, 3, "b"), (1, 3, "c"), (1, 3, "d")])
+  expect ids(plan(songs, 0, times)) == [2, 3, 1, 4]
+}
+
+test "announced songs stay where they are, and count as time had" {
+  songs = songs_of([(0, 3, "a"), (0, 3, "b"), (0, 3, "c"), (1, 3, "d"), (1, 3, "e"), (1, 3, "f")])
+  expect ids(plan(songs, 2, no_time)) == [1, 2, 4, 5, 3, 6]
+}

@@ -1,0 +1,29 @@
+// A song that a guest has asked for. It never changes once it's made.
+import ./guests { Name, Seat }
+
+// Every guest gets their first song whole, so this bounds how far one can get ahead of another.
+pub const max_length = 20 * 60 * 1_000
+const max_label_size = 256
+
+pub type SongId = Int
+
+// In milliseconds, as all times are.
+pub type Length = Int where 1_000 <= it <= max_length
+
+// A title or an artist. Every phone shows it, so it mustn't be able to pass for a line of its own.
+pub type Label = Text
+  where it.size <= max_label_size
+    and not it.is_blank()
+    and it.chars.all(c => not c.is_unsafe_to_print())
+
+pub data Track { artist: Label, title: Label, length: Length }
+
+pub data Credits { artist: Label, title: Label, added_by: Name }
+
+// The text is shared, since every change copies the whole queue.
+pub data Song { id: SongId, guest: Seat, length: Length, credits: Frozen<Credits> }
+
+pub fn Song.new(id: SongId, guest: Seat, added_by: Name, track: Track) -> Song {
+  credits = Credits { artist: track.artist, title: track.title, added_by }
+  Song { id, guest, length: track.length, credits: Frozen.of(credits) }
+}
