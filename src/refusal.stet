@@ -6,3 +6,4 @@ pub type Refusal =
   | name_taken
   | party_full
   | already_joined
+  | too_many_songs

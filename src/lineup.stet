@@ -1,0 +1,58 @@
+// The queue, and the playing time that each guest has had. Times are in milliseconds, and `now` is
+// a reading of the party's clock, which never goes back.
+import ./guests { Name, Seat, max_guests }
+import ./order { Times }
+import ./refusal { Refusal }
+import ./songs { Song, SongId, Track }
+
+// The quota is for each guest, so nobody can use up another's room.
+pub const max_songs_per_guest = 50
+
+// The first song is playing, and the second is announced as next. Only the rest can be reordered.
+pub const announced = 2
+
+pub type Lineup {
+  pub readonly songs: List<Song> = [],
+  pub readonly started_at: Int = 0,  // when the first song began
+  times: Times = [0; max_guests],  // A song is counted when it ends.
+  level: Int = 0,  // the least time of any guest with a song, when there last was one
+  last_id: SongId = 0,
+}
+
+pub fn Lineup.new() -> Lineup { Lineup {} }
+
+// When the song that's playing will end.
+pub fn Lineup.ends_at(self) -> Int? { @started_at + (try @songs.first()).length }
+
+pub fn Lineup.add(edit self, guest: Seat, name: Name, track: Track, now: Int) -> SongId {
+  if @songs.count(song => song.guest == guest) >= max_songs_per_guest {
+    fail Refusal.too_many_songs
+  }
+
+  // Nobody saves up time while they have no songs, or a latecomer would take over the speakers.
+  @times[guest] = max(@times[guest], @level)
+
+  if @songs.is_empty() { @started_at = now }
+  @last_id += 1
+  @songs.push(Song(@last_id, guest, name, track))
+  @replan(announced)
+  @last_id
+}
+
+// Starts the next song if the current one is over. However late this is called, none is skipped.
+pub fn Lineup.advance(edit self, now: Int) {
+  if @ends_at() is some(end) and end <= now { @end_current_song(now) }
+}
+
+fn Lineup.end_current_song(edit self, now: Int) {
+  song = @songs.remove(0)
+  @times[song.guest] += min(now - @started_at, song.length)
+  @started_at = now
+  @replan(1)
+}
+
+// Reorders all but the first `fixed` songs.
+fn Lineup.replan(edit self, fixed: Size) {
+  @songs = order.plan(@songs, min(fixed, @songs.size), @times)
+  @level = @songs.map(song => @times[song.guest]).min() else @level
+}

@@ -1,0 +1,75 @@
+const ann = 0
+const bob = 1
+const cat = 2
+const minute = 60_000
+
+// Adds songs as the current one begins. Each has an artist of its own.
+fn Lineup.add_songs(edit self, guest: Seat, count: Int, minutes: Int = 3) {
+  for _ in 0..count {
+    track = Track { artist: "artist {@last_id}", title: "title", length: minutes * minute }
+    _ = @add(guest, "guest", track, @started_at)
+  }
+}
+
+fn Lineup.play(edit self, count: Int) {
+  for _ in 0..count { @advance(@ends_at() else panic("nothing is playing")) }
+}
+
+fn Lineup.ids(self) -> List<SongId> { @songs.map(song => song.id) }
+
+fn Lineup.turns(self) -> List<Int> { @songs.map(song => Int(song.guest)) }
+
+test "a song plays for its length, and a late clock skips nothing" {
+  var lineup = Lineup()
+  lineup.add_songs(ann, 3)
+  lineup.advance(3 * minute - 1)
+  expect lineup.ids() == [1, 2, 3]
+
+  lineup.advance(60 * minute)
+  expect lineup.ids() == [2, 3]
+  expect lineup.ends_at() == 63 * minute
+  expect lineup.times[ann] == 3 * minute
+}
+
+test "the next song stays next when someone with less time adds one" {
+  var lineup = Lineup()
+  lineup.add_songs(ann, 4)
+  lineup.add_songs(bob, 3)
+  expect lineup.turns() == [ann, ann, bob, bob, ann, bob, ann]
+}
+
+test "a latecomer goes first, and then shares" {
+  var lineup = Lineup()
+  lineup.add_songs(ann, 23)
+  lineup.add_songs(bob, 23)
+  lineup.play(40)
+  lineup.add_songs(cat, 3)
+  expect lineup.turns() == [ann, bob, cat, ann, bob, cat, ann, bob, cat]
+}
+
+test "a latecomer doesn't wait while someone else catches up" {
+  var lineup = Lineup()
+  lineup.add_songs(ann, 2, minutes: 20)
+  lineup.add_songs(bob, 4)
+  lineup.play(1)
+  lineup.add_songs(cat, 2)
+  expect lineup.turns() == [ann, bob, cat, bob, cat, bob, bob]
+}
+
+test "a silence doesn't let a latecomer save up time" {
+  var lineup = Lineup()
+  lineup.add_songs(ann, 20)
+  lineup.play(20)
+  lineup.add_songs(bob, 4)
+  lineup.add_songs(ann, 2)
+  expect lineup.turns() == [bob, bob, ann, ann, bob, bob]
+}
+
+test "a guest who fills their quota takes no room from another" {
+  var lineup = Lineup()
+  lineup.add_songs(ann, max_songs_per_guest)
+  expect lineup.add_songs(ann, 1) fails :too_many_songs
+  lineup.add_songs(bob, max_songs_per_guest)
+  lineup.play(1)
+  lineup.add_songs(ann, 1)
+}
