@@ -28,6 +28,8 @@ pub fn Roster.seat_of(self, token: Str) -> Seat? {
   @guests.find_where(guest => sha256.constant_time_eq(guest.token, token))
 }
 
+pub fn Roster.name_of(self, seat: Seat) -> Name { @guests[seat].name }
+
 pub fn Roster.join(edit self, name: Name, token: Token) {
   name_key = unicode.name_key(name)
   if @guests.any(guest => guest.name_key == name_key) { fail Refusal.name_taken }

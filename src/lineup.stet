@@ -24,6 +24,17 @@ pub fn Lineup.new() -> Lineup { Lineup {} }
 // When the song that's playing will end.
 pub fn Lineup.ends_at(self) -> Int? { @started_at + (try @songs.first()).length }
 
+// When each song is expected to start.
+pub fn Lineup.start_times(self) -> List<Int> {
+  var starts = List<Int>(), time = @started_at
+  for song in @songs {
+    starts.push(time)
+    time += song.length
+  }
+
+  starts
+}
+
 pub fn Lineup.add(edit self, guest: Seat, name: Name, track: Track, now: Int) -> SongId {
   if @songs.count(song => song.guest == guest) >= max_songs_per_guest {
     fail Refusal.too_many_songs

@@ -1,7 +1,7 @@
 // These tests run the real main on a simulated network and clock, so a wait takes no time and a
 // race can be repeated.
 import tasks
-import server/scenarios { checkpoint, send_sigterm, wait, write_bytes }
+import server/scenarios { checkpoint, close, send_sigterm, wait, write_bytes }
 
 fn with_server(scenario: fn()) {
   scenarios.run(main, settings: ["--listen", "127.0.0.1:8090"], scenario)
@@ -19,6 +19,19 @@ fn join(name: Str) -> Text {
   send(name, "join {name}\n").trim().strip_prefix("ok ") else panic("{name} couldn't join")
 }
 
+// The fields of each song's line in the reply to `list`.
+fn listing() -> List<List<Text>> {
+  lines = send("lister", "list\n").lines().filter(line => line.starts_with("song "))
+  close("lister")
+  lines.map(line => line.words().map(word => Text(word)))
+}
+
+fn titles() -> Text { listing().map(words => words[words.size - 1]).join(" ") }
+
+fn start_times() -> List<Int> {
+  listing().map(words => words[2].to_int() else panic("no time"))
+}
+
 test "each guest has a name and a token of their own" with scenarios {
   with_server(() => {
     expect join("ann") != join("bob")
@@ -32,6 +45,29 @@ test "of the phones that ask for a name at once, one gets it" with scenarios {
     replies = simulate(only: [], () => tasks.map_index(3, i => send("phone-{i}", "join ann\n")))
     expect replies.count(reply => reply.starts_with("ok ")) == 1
     expect replies.count(reply => reply == "error name_taken\n") == 2
+  })
+}
+
+test "songs play in a fair order, at the times that were expected" with scenarios {
+  with_server(() => {
+    expect send("ann", "add 60 ABBA | SOS\n") == "error not_joined\n"
+    _ = join("ann")
+    _ = join("bob")
+    expect send("ann", "add 60 A | a1\nadd 30 B | a2\nadd 60 C | a3\n") == "ok 1\nok 2\nok 3\n"
+    expect send("bob", "add 100 D | b1\nadd 60 E | b2\n") == "ok 4\nok 5\n"
+    expect titles() == "a1 a2 b1 a3 b2"
+    expected = start_times()
+    expect expected.map(time => time - expected[0]) == [0, 60_000, 90_000, 190_000, 250_000]
+
+    wait(100s)
+    expect titles() == "b1 a3 b2"
+    expect 0 <= start_times()[0] - expected[2] <= 10
+
+    wait(220s)
+    expect titles() == ""
+    expect send("bob", "add 60 F | b3\n") == "ok 6\n"
+    wait(61s)
+    expect titles() == ""
   })
 }
 

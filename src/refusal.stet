@@ -3,7 +3,11 @@ pub type Refusal =
   | unknown_command
   | bad_arguments
   | bad_name
+  | bad_length
+  | bad_artist
+  | bad_title
   | name_taken
   | party_full
   | already_joined
+  | not_joined
   | too_many_songs

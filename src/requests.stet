@@ -1,8 +1,10 @@
 // Parses the lines that phones send.
+import unicode
 import ./guests { Name }
 import ./refusal { Refusal }
+import ./songs { Label, Length, Track }
 
-pub type Request = join(Name)
+pub type Request = join(Name) | add(Track) | list | time
 
 pub fn parse(line: [u8]) -> Request {
   text = line.utf8() else fail Refusal.unknown_command
@@ -10,6 +12,31 @@ pub fn parse(line: [u8]) -> Request {
   arguments = (rest else "").trim()
   match command {
     "join" => :join(Name.of(arguments) else fail Refusal.bad_name)
+    "add" => :add(parse_track(arguments))
+    "list" => without_arguments(:list, arguments)
+    "time" => without_arguments(:time, arguments)
     else => fail Refusal.unknown_command
   }
+}
+
+fn without_arguments(request: Request, arguments: Str) -> Request {
+  if not arguments.is_empty() { fail Refusal.bad_arguments }
+  request
+}
+
+// Reads `SECONDS ARTIST | TITLE`.
+fn parse_track(text: Str) -> Track {
+  (seconds, labels) = text.cut(' ')
+  (artist, title) = (labels else fail Refusal.bad_arguments).cut('|')
+  Track {
+    title: parse_label(title else fail Refusal.bad_arguments) else fail Refusal.bad_title,
+    artist: parse_label(artist) else fail Refusal.bad_artist,
+    length: parse_length(seconds) else fail Refusal.bad_length,
+  }
+}
+
+fn parse_label(text: Str) -> Label? { Label.of(unicode.trim(text)) }
+
+fn parse_length(seconds: Str) -> Length? {
+  Length.of(try (try seconds.to_int()).checked_mul(1_000))
 }
