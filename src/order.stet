@@ -1,5 +1,6 @@
 // Puts songs in a fair order. Each turn goes to the guest who will have had the least playing time
-// by then.
+// by then. Artists are kept apart by the choice of song, and of guest in a tie, but nobody is ever
+// passed over for that.
 import ./guests { Seat, max_guests }
 import ./songs { Song }
 
@@ -20,14 +21,20 @@ fn Draft.push(edit self, song: Song) {
   @songs.push(song)
 }
 
+// Returns the place of the first of these songs that wouldn't play the same artist twice running.
+fn Draft.find_new_artist(self, songs: [Song]) -> Size? {
+  last = @songs.last()?.artist_key
+  songs.find_where(song => song.artist_key != last)
+}
+
 // Returns a guest's songs, in the order that they should play.
 fn ranked(waiting: [Song], guest: Seat) -> List<Song> {
   waiting.filter(song => song.guest == guest).sorted_by(song => song.id)
 }
 
-// Returns whose turn it is, given the songs that each guest has left. The first to arrive wins a
-// tie.
-fn Draft.next_turn(self, lanes: [List<Song>]) -> Seat? {
+// A lane holds the songs that one guest has left. This returns the first guest to have arrived, of
+// those who have the least time and a song.
+fn Draft.first_due(self, lanes: [List<Song>]) -> Seat? {
   var best: Seat? = none
   for guest in 0..max_guests {
     if lanes[guest].is_empty() { continue }
@@ -38,12 +45,23 @@ fn Draft.next_turn(self, lanes: [List<Song>]) -> Seat? {
   best
 }
 
+// Returns the lane and the place of the song that should come next.
+fn Draft.choose(self, lanes: [List<Song>]) -> (Seat, Size)? {
+  first = try @first_due(lanes)
+  for guest in first..max_guests {
+    if @times[guest] != @times[first] { continue }
+    if @find_new_artist(lanes[guest]) is some(at) { return (guest, at) }
+  }
+
+  (first, 0)
+}
+
 // Reorders all but the first `fixed` songs. `times` doesn't yet include any of the songs.
 pub fn plan(songs: [Song], fixed: Size, times: Times) -> List<Song> {
   require fixed <= songs.size
 
   var draft = Draft(songs[..fixed], times)
   var lanes = List.filled_by(max_guests, guest => ranked(songs[fixed..], guest))
-  while draft.next_turn(lanes) is some(guest) { draft.push(lanes[guest].remove(0)) }
+  while draft.choose(lanes) is some((guest, at)) { draft.push(lanes[guest].remove(at)) }
   draft.songs
 }

@@ -35,3 +35,20 @@ test "announced songs stay where they are, and count as time had" {
   songs = songs_of([(0, 3, "a"), (0, 3, "b"), (0, 3, "c"), (1, 3, "d"), (1, 3, "e"), (1, 3, "f")])
   expect ids(plan(songs, 2, no_time)) == [1, 2, 4, 5, 3, 6]
 }
+
+test "another of a guest's songs comes between two by one artist" {
+  songs = songs_of([(0, 3, "ABBA"), (1, 2, "abba"), (1, 2, "Queen"), (1, 2, "Blur")])
+  expect ids(plan(songs, 1, no_time)) == [1, 3, 2, 4]
+}
+
+test "a tie goes to a guest who has a different artist" {
+  songs = songs_of([(0, 3, "ABBA"), (1, 3, "ABBA"), (2, 3, "Queen")])
+  expect ids(plan(songs, 0, no_time)) == [1, 3, 2]
+}
+
+test "nobody loses their turn to keep an artist apart" {
+  var times = no_time
+  times[2] = 1
+  songs = songs_of([(0, 3, "ABBA"), (1, 3, "ABBA"), (2, 3, "Queen")])
+  expect ids(plan(songs, 0, times)) == [1, 2, 3]
+}

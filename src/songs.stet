@@ -1,4 +1,6 @@
 // A song that a guest has asked for. It never changes once it's made.
+import fnv
+import unicode
 import ./guests { Name, Seat }
 
 // Every guest gets their first song whole, so this bounds how far one can get ahead of another.
@@ -20,10 +22,28 @@ pub data Track { artist: Label, title: Label, length: Length }
 
 pub data Credits { artist: Label, title: Label, added_by: Name }
 
-// The text is shared, since every change copies the whole queue.
-pub data Song { id: SongId, guest: Seat, length: Length, credits: Frozen<Credits> }
+pub data Song {
+  id: SongId,
+  guest: Seat,
+  length: Length,
+  artist_key: u64,           // If two artists' keys collide, they're only kept apart needlessly.
+  credits: Frozen<Credits>,  // The text is shared, since every change copies the whole queue.
+}
 
 pub fn Song.new(id: SongId, guest: Seat, added_by: Name, track: Track) -> Song {
-  credits = Credits { artist: track.artist, title: track.title, added_by }
-  Song { id, guest, length: track.length, credits: Frozen.of(credits) }
+  Song {
+    id,
+    guest,
+    length: track.length,
+    artist_key: artist_key(track.artist),
+    credits: Frozen.of(Credits { artist: track.artist, title: track.title, added_by }),
+  }
 }
+
+// Guests type the same artist with different capitals and spaces.
+fn artist_key(artist: Str) -> u64 {
+  fnv.hash_64(unicode.words(unicode.name_key(artist)).list().join(" "))
+}
+
+expect artist_key("Sigur  Rós") == artist_key("SIGUR RO\u{301}S")
+expect artist_key("Queen") != artist_key("Queens")
