@@ -4,6 +4,7 @@ import ./guests { Name, Seat, max_guests }
 import ./order { Times }
 import ./refusal { Refusal }
 import ./songs { Song, SongId, Track }
+import ./votes { Votes }
 
 // The quota is for each guest, so nobody can use up another's room.
 pub const max_songs_per_guest = 50
@@ -13,6 +14,7 @@ pub const announced = 2
 
 pub type Lineup {
   pub readonly songs: List<Song> = [],
+  pub readonly votes: Votes = Votes(),
   pub readonly started_at: Int = 0,  // when the first song began
   times: Times = [0; max_guests],  // A song is counted when it ends.
   level: Int = 0,  // the least time of any guest with a song, when there last was one
@@ -50,6 +52,20 @@ pub fn Lineup.add(edit self, guest: Seat, name: Name, track: Track, now: Int) ->
   @last_id
 }
 
+fn Lineup.find(self, id: SongId) -> Size {
+  @songs.find_where(song => song.id == id) else fail Refusal.no_such_song
+}
+
+// Casts a guest's vote for a song, or takes it back.
+pub fn Lineup.vote(edit self, voter: Seat, id: SongId, is_for: Bool) {
+  at = @find(id)
+  votes_before = @votes.count(id)
+  @votes.set(id, voter, is_for)
+  if at >= announced and @votes.count(id) != votes_before {
+    @songs = order.replan_guest(@songs, announced, @times, @votes, @songs[at].guest)
+  }
+}
+
 // Starts the next song if the current one is over. However late this is called, none is skipped.
 pub fn Lineup.advance(edit self, now: Int) {
   if @ends_at() is some(end) and end <= now { @end_current_song(now) }
@@ -58,12 +74,13 @@ pub fn Lineup.advance(edit self, now: Int) {
 fn Lineup.end_current_song(edit self, now: Int) {
   song = @songs.remove(0)
   @times[song.guest] += min(now - @started_at, song.length)
+  @votes.forget_song(song.id)
   @started_at = now
   @replan(1)
 }
 
 // Reorders all but the first `fixed` songs.
 fn Lineup.replan(edit self, fixed: Size) {
-  @songs = order.plan(@songs, min(fixed, @songs.size), @times)
+  @songs = order.plan(@songs, min(fixed, @songs.size), @times, @votes)
   @level = @songs.map(song => @times[song.guest]).min() else @level
 }

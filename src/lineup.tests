@@ -73,3 +73,28 @@ test "a guest who fills their quota takes no room from another" {
   lineup.play(1)
   lineup.add_songs(ann, 1)
 }
+
+test "each guest has one vote for a song, and can take it back" {
+  var lineup = Lineup()
+  lineup.add_songs(ann, 5)
+  lineup.vote(bob, 5, true)
+  lineup.vote(bob, 5, true)
+  lineup.vote(bob, 4, true)
+  lineup.vote(cat, 4, false)
+  expect lineup.ids() == [1, 2, 4, 5, 3]
+
+  lineup.vote(cat, 5, true)
+  expect lineup.ids() == [1, 2, 5, 4, 3]
+  lineup.vote(bob, 4, false)
+  expect lineup.ids() == [1, 2, 5, 3, 4]
+  expect lineup.vote(bob, 6, true) fails :no_such_song
+}
+
+test "a song's votes go when it has played" {
+  var lineup = Lineup()
+  lineup.add_songs(ann, 1)
+  lineup.vote(bob, 1, true)
+  expect lineup.votes.count(1) == 1
+  lineup.play(1)
+  expect lineup.votes.count(1) == 0
+}

@@ -71,6 +71,18 @@ test "songs play in a fair order, at the times that were expected" with scenario
   })
 }
 
+test "votes that arrive at once all count, and don't displace the next song" with scenarios {
+  with_server(() => {
+    names = ["ann", "bob", "cat"]
+    for name in names { _ = join(name) }
+    _ = send("ann", "add 60 A | a1\nadd 60 B | a2\nadd 60 C | a3\nadd 60 D | a4\n")
+    replies = simulate(only: [], () => tasks.map_index(3, i => send(names[i], "vote 4\n")))
+    expect replies.all(reply => reply == "ok\n")
+    expect titles() == "a1 a2 a4 a3"
+    expect listing()[2][3..] == ["ann", "60", "3", "D", "|", "a4"]
+  })
+}
+
 test "a line that isn't a command closes the connection" with scenarios {
   with_server(() => {
     reply = write_bytes("a", "dance\njoin ann\n", 1s)

@@ -3,6 +3,7 @@
 // passed over for that.
 import ./guests { Seat, max_guests }
 import ./songs { Song }
+import ./votes { Votes }
 
 // How much playing time each seat has had.
 pub type Times = [Int; max_guests]
@@ -27,9 +28,9 @@ fn Draft.find_new_artist(self, songs: [Song]) -> Size? {
   songs.find_where(song => song.artist_key != last)
 }
 
-// Returns a guest's songs, in the order that they should play.
-fn ranked(waiting: [Song], guest: Seat) -> List<Song> {
-  waiting.filter(song => song.guest == guest).sorted_by(song => song.id)
+// Returns a guest's songs, with the most votes first, and then the oldest.
+fn ranked(waiting: [Song], guest: Seat, votes: Votes) -> List<Song> {
+  waiting.filter(song => song.guest == guest).sorted_by(song => (-votes.count(song.id), song.id))
 }
 
 // A lane holds the songs that one guest has left. This returns the first guest to have arrived, of
@@ -57,11 +58,50 @@ fn Draft.choose(self, lanes: [List<Song>]) -> (Seat, Size)? {
 }
 
 // Reorders all but the first `fixed` songs. `times` doesn't yet include any of the songs.
-pub fn plan(songs: [Song], fixed: Size, times: Times) -> List<Song> {
+pub fn plan(songs: [Song], fixed: Size, times: Times, votes: Votes) -> List<Song> {
   require fixed <= songs.size
 
   var draft = Draft(songs[..fixed], times)
-  var lanes = List.filled_by(max_guests, guest => ranked(songs[fixed..], guest))
+  var lanes = List.filled_by(max_guests, guest => ranked(songs[fixed..], guest, votes))
   while draft.choose(lanes) is some((guest, at)) { draft.push(lanes[guest].remove(at)) }
+  draft.songs
+}
+
+// Whether a guest's turn comes before another guest's song. It breaks a tie as `choose` does.
+fn Draft.is_due_before(self, guest: Seat, lane: [Song], other: Song) -> Bool {
+  if @times[guest] != @times[other.guest] { return @times[guest] < @times[other.guest] }
+  has_new_artist = @find_new_artist(lane) is not none
+  other_has_new_artist = @find_new_artist([other]) is not none
+  if has_new_artist != other_has_new_artist { has_new_artist } else { guest < other.guest }
+}
+
+fn Draft.push_best(edit self, edit lane: List<Song>) {
+  @push(lane.remove(@find_new_artist(lane) else 0))
+}
+
+// Like `plan`, for a fair order in which one guest's votes have changed, but it moves only that
+// guest's songs. `plan` might move others too, to make way for a different artist.
+pub fn replan_guest(
+  songs: [Song],
+  fixed: Size,
+  times: Times,
+  votes: Votes,
+  guest: Seat,
+) -> List<Song> {
+  require fixed <= songs.size
+
+  var draft = Draft(songs[..fixed], times)
+  var lane = ranked(songs[fixed..], guest, votes)
+  for at in fixed..songs.size {
+    other = songs[at]
+    if other.guest == guest { continue }
+    while not lane.is_empty() and draft.is_due_before(guest, lane, other) {
+      draft.push_best(edit lane)
+    }
+
+    draft.push(other)
+  }
+
+  while not lane.is_empty() { draft.push_best(edit lane) }
   draft.songs
 }

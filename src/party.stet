@@ -17,6 +17,10 @@ pub fn Party.add(edit self, token: Str, track: Track, now: Int) -> SongId {
   @lineup.add(guest, @roster.name_of(guest), track, now)
 }
 
+pub fn Party.vote(edit self, token: Str, id: SongId, is_for: Bool) {
+  @lineup.vote(@seat_of(token), id, is_for)
+}
+
 // Does whatever has come due.
 pub fn Party.advance(edit self, now: Int) { @lineup.advance(now) }
 

@@ -11,3 +11,4 @@ pub type Refusal =
   | already_joined
   | not_joined
   | too_many_songs
+  | no_such_song

@@ -2,9 +2,9 @@
 import unicode
 import ./guests { Name }
 import ./refusal { Refusal }
-import ./songs { Label, Length, Track }
+import ./songs { Label, Length, SongId, Track }
 
-pub type Request = join(Name) | add(Track) | list | time
+pub type Request = join(Name) | add(Track) | vote(id: SongId, is_for: Bool) | list | time
 
 pub fn parse(line: [u8]) -> Request {
   text = line.utf8() else fail Refusal.unknown_command
@@ -13,6 +13,8 @@ pub fn parse(line: [u8]) -> Request {
   match command {
     "join" => :join(Name.of(arguments) else fail Refusal.bad_name)
     "add" => :add(parse_track(arguments))
+    "vote" => :vote(parse_id(arguments), true)
+    "unvote" => :vote(parse_id(arguments), false)
     "list" => without_arguments(:list, arguments)
     "time" => without_arguments(:time, arguments)
     else => fail Refusal.unknown_command
@@ -23,6 +25,8 @@ fn without_arguments(request: Request, arguments: Str) -> Request {
   if not arguments.is_empty() { fail Refusal.bad_arguments }
   request
 }
+
+fn parse_id(text: Str) -> SongId { text.to_int() else fail Refusal.bad_arguments }
 
 // Reads `SECONDS ARTIST | TITLE`.
 fn parse_track(text: Str) -> Track {

@@ -7,6 +7,8 @@ test "a name is one word that's safe to show" {
   expect parse("join {name}") fails :bad_name
 }
 
+expect parse("unvote 7") == :vote(7, false)
+expect parse("vote") fails :bad_arguments
 expect parse("list all") fails :bad_arguments
 
 expect parse("add 215 Sigur Rós|  Hoppípolla | live ")

@@ -44,6 +44,11 @@ fn Phone.run(edit self, edit connection: listener.Connection, request: Request) 
       token = @joined()
       "ok {state.change((party, now) => party.add(token, track, now))}"
     }
+    :vote(id, is_for) => {
+      token = @joined()
+      state.change((party, _) => party.vote(token, id, is_for))
+      "ok"
+    }
     :list => {
       send_list(edit connection)
       "ok {state.now()}"
@@ -67,7 +72,10 @@ fn Phone.join(edit self, name: Name) -> Token {
 fn send_list(edit connection: listener.Connection) {
   lineup = state.read(party => party.lineup)
   starts = lineup.start_times()
-  send_lines(edit connection, lineup.songs.size, at => wire.listed(lineup.songs[at], starts[at]))
+  send_lines(edit connection, lineup.songs.size, at => {
+    song = lineup.songs[at]
+    wire.listed(song, lineup.votes.count(song.id), starts[at])
+  })
 }
 
 fn send_lines(edit connection: listener.Connection, count: Size, line: fn(Int) -> Text) {
