@@ -66,6 +66,17 @@ pub fn Lineup.vote(edit self, voter: Seat, id: SongId, is_for: Bool) {
   }
 }
 
+// Removes one of a guest's own songs. If it's playing, they're charged for the part that was heard.
+pub fn Lineup.withdraw(edit self, guest: Seat, id: SongId, now: Int) {
+  at = @find(id)
+  if @songs[at].guest != guest { fail Refusal.not_yours }
+  if at == 0 { return @end_current_song(now) }
+
+  _ = @songs.remove(at)
+  @votes.forget_song(id)
+  @replan(min(at, announced))
+}
+
 // Starts the next song if the current one is over. However late this is called, none is skipped.
 pub fn Lineup.advance(edit self, now: Int) {
   if @ends_at() is some(end) and end <= now { @end_current_song(now) }

@@ -98,3 +98,33 @@ test "a song's votes go when it has played" {
   lineup.play(1)
   expect lineup.votes.count(1) == 0
 }
+
+test "only its guest can withdraw a song" {
+  var lineup = Lineup()
+  lineup.add_songs(ann, 4)
+  expect lineup.withdraw(bob, each(1..=4), 0) fails :not_yours
+  lineup.withdraw(ann, 3, 0)
+  expect lineup.ids() == [1, 2, 4]
+  expect lineup.withdraw(ann, 3, 0) fails :no_such_song
+}
+
+test "when the next song is withdrawn, its place goes to whoever is due" {
+  var lineup = Lineup()
+  lineup.add_songs(ann, 3)
+  lineup.add_songs(bob, 1)
+  lineup.withdraw(ann, 2, 0)
+  expect lineup.ids() == [1, 4, 3]
+}
+
+test "a song that's cut short costs only what was heard, and the next one starts" {
+  var lineup = Lineup()
+  lineup.add_songs(ann, 1, minutes: 20)
+  lineup.add_songs(bob, 2)
+  lineup.add_songs(ann, 1)
+  expect lineup.turns() == [ann, bob, bob, ann]
+
+  lineup.withdraw(ann, 1, minute)
+  expect lineup.turns() == [bob, ann, bob]
+  expect lineup.times[ann] == minute
+  expect lineup.start_times() == [minute, 4 * minute, 7 * minute]
+}

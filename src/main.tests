@@ -83,6 +83,19 @@ test "votes that arrive at once all count, and don't displace the next song" wit
   })
 }
 
+test "the clock follows a song that starts early" with scenarios {
+  with_server(() => {
+    _ = join("ann")
+    _ = join("bob")
+    _ = send("ann", "add 600 A | a1\nadd 10 B | a2\nadd 60 C | a3\n")
+    expect send("bob", "withdraw 1\n") == "error not_yours\n"
+    expect send("ann", "withdraw 1\n") == "ok\n"
+    expect titles() == "a2 a3"
+    wait(10s)
+    expect titles() == "a3"
+  })
+}
+
 test "a line that isn't a command closes the connection" with scenarios {
   with_server(() => {
     reply = write_bytes("a", "dance\njoin ann\n", 1s)

@@ -21,6 +21,10 @@ pub fn Party.vote(edit self, token: Str, id: SongId, is_for: Bool) {
   @lineup.vote(@seat_of(token), id, is_for)
 }
 
+pub fn Party.withdraw(edit self, token: Str, id: SongId, now: Int) {
+  @lineup.withdraw(@seat_of(token), id, now)
+}
+
 // Does whatever has come due.
 pub fn Party.advance(edit self, now: Int) { @lineup.advance(now) }
 

@@ -12,3 +12,4 @@ pub type Refusal =
   | not_joined
   | too_many_songs
   | no_such_song
+  | not_yours

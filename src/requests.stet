@@ -4,7 +4,13 @@ import ./guests { Name }
 import ./refusal { Refusal }
 import ./songs { Label, Length, SongId, Track }
 
-pub type Request = join(Name) | add(Track) | vote(id: SongId, is_for: Bool) | list | time
+pub type Request =
+  | join(Name)
+  | add(Track)
+  | withdraw(SongId)
+  | vote(id: SongId, is_for: Bool)
+  | list
+  | time
 
 pub fn parse(line: [u8]) -> Request {
   text = line.utf8() else fail Refusal.unknown_command
@@ -13,6 +19,7 @@ pub fn parse(line: [u8]) -> Request {
   match command {
     "join" => :join(Name.of(arguments) else fail Refusal.bad_name)
     "add" => :add(parse_track(arguments))
+    "withdraw" => :withdraw(parse_id(arguments))
     "vote" => :vote(parse_id(arguments), true)
     "unvote" => :vote(parse_id(arguments), false)
     "list" => without_arguments(:list, arguments)

@@ -44,6 +44,11 @@ fn Phone.run(edit self, edit connection: listener.Connection, request: Request) 
       token = @joined()
       "ok {state.change((party, now) => party.add(token, track, now))}"
     }
+    :withdraw(id) => {
+      token = @joined()
+      state.change((party, now) => party.withdraw(token, id, now))
+      "ok"
+    }
     :vote(id, is_for) => {
       token = @joined()
       state.change((party, _) => party.vote(token, id, is_for))
