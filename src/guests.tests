@@ -1,13 +1,23 @@
 test "a name is taken however it's capitalized" {
   var roster = Roster()
-  roster.join("Zoë", "first")
-  expect roster.join("ZOË", "second") fails :name_taken
-  expect roster.seat_of("first") == 0
-  expect roster.seat_of("second") is none
+  roster.join(PhoneId(1), "Zoë", "first")
+  expect roster.join(PhoneId(2), "ZOË", "second") fails :name_taken
+  expect roster.seat_of(PhoneId(1)) == 0
+  expect roster.seat_of(PhoneId(2)) is none
 }
 
 test "a full party takes nobody else" {
   var roster = Roster()
-  for i in 0..max_guests { roster.join("guest{i}", "token{i}") }
-  expect roster.join("late", "token") fails :party_full
+  for i in 0..max_guests { roster.join(PhoneId(i), "guest{i}", "token{i}") }
+  expect roster.join(PhoneId(-1), "late", "token") fails :party_full
+}
+
+test "only the whole token resumes a guest" {
+  var roster = Roster()
+  roster.join(PhoneId(1), "ann", "secret")
+  roster.disconnect(PhoneId(1))
+  expect roster.seat_of(PhoneId(1)) is none
+  expect roster.resume(PhoneId(2), each("", "secre", "secrets", "ann")) fails :bad_token
+  expect roster.resume(PhoneId(2), "secret") == "ann"
+  expect roster.seat_of(PhoneId(2)) == 0
 }

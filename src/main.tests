@@ -96,6 +96,22 @@ test "the clock follows a song that starts early" with scenarios {
   })
 }
 
+test "a guest keeps their songs through a dropped connection" with scenarios {
+  with_server(() => {
+    token = join("ann")
+    _ = send("ann", "add 60 A | a1\nadd 60 B | a2\nadd 60 C | a3\n")
+    close("ann")
+
+    reply = write_bytes("thief", "resume {"0".repeat(32)}\nresume {token}\n", 1s)
+    expect reply.bytes() == "error bad_token\n"
+    expect reply.is_closed()
+
+    expect send("ann", "withdraw 3\nresume {token}\n") == "error not_joined\nok ann\n"
+    expect send("ann", "withdraw 3\n") == "ok\n"
+    expect titles() == "a1 a2"
+  })
+}
+
 test "a line that isn't a command closes the connection" with scenarios {
   with_server(() => {
     reply = write_bytes("a", "dance\njoin ann\n", 1s)

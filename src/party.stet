@@ -1,5 +1,5 @@
 // The guests and their queue, and who may do what to it. Nothing here waits or reads a clock.
-import ./guests { Name, Roster, Seat, Token }
+import ./guests { Name, PhoneId, Roster, Seat, Token }
 import ./lineup { Lineup }
 import ./refusal { Refusal }
 import ./songs { SongId, Track }
@@ -8,21 +8,31 @@ pub type Party { roster: Roster, pub readonly lineup: Lineup }
 
 pub fn Party.new() -> Party { Party { roster: Roster(), lineup: Lineup() } }
 
-fn Party.seat_of(self, token: Str) -> Seat { @roster.seat_of(token) else fail Refusal.not_joined }
+fn Party.seat_of(self, phone: PhoneId) -> Seat {
+  @roster.seat_of(phone) else fail Refusal.not_joined
+}
 
-pub fn Party.join(edit self, name: Name, token: Token) { @roster.join(name, token) }
+pub fn Party.has_phone(self, phone: PhoneId) -> Bool { @roster.seat_of(phone) is not none }
 
-pub fn Party.add(edit self, token: Str, track: Track, now: Int) -> SongId {
-  guest = @seat_of(token)
+pub fn Party.join(edit self, phone: PhoneId, name: Name, token: Token) {
+  @roster.join(phone, name, token)
+}
+
+pub fn Party.resume(edit self, phone: PhoneId, token: Str) -> Name { @roster.resume(phone, token) }
+
+pub fn Party.disconnect(edit self, phone: PhoneId) { @roster.disconnect(phone) }
+
+pub fn Party.add(edit self, phone: PhoneId, track: Track, now: Int) -> SongId {
+  guest = @seat_of(phone)
   @lineup.add(guest, @roster.name_of(guest), track, now)
 }
 
-pub fn Party.vote(edit self, token: Str, id: SongId, is_for: Bool) {
-  @lineup.vote(@seat_of(token), id, is_for)
+pub fn Party.vote(edit self, phone: PhoneId, id: SongId, is_for: Bool) {
+  @lineup.vote(@seat_of(phone), id, is_for)
 }
 
-pub fn Party.withdraw(edit self, token: Str, id: SongId, now: Int) {
-  @lineup.withdraw(@seat_of(token), id, now)
+pub fn Party.withdraw(edit self, phone: PhoneId, id: SongId, now: Int) {
+  @lineup.withdraw(@seat_of(phone), id, now)
 }
 
 // Does whatever has come due.

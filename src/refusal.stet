@@ -6,6 +6,7 @@ pub type Refusal =
   | bad_length
   | bad_artist
   | bad_title
+  | bad_token
   | name_taken
   | party_full
   | already_joined

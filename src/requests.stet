@@ -1,11 +1,12 @@
 // Parses the lines that phones send.
 import unicode
-import ./guests { Name }
+import ./guests { Name, Token }
 import ./refusal { Refusal }
 import ./songs { Label, Length, SongId, Track }
 
 pub type Request =
   | join(Name)
+  | resume(Token)
   | add(Track)
   | withdraw(SongId)
   | vote(id: SongId, is_for: Bool)
@@ -18,6 +19,7 @@ pub fn parse(line: [u8]) -> Request {
   arguments = (rest else "").trim()
   match command {
     "join" => :join(Name.of(arguments) else fail Refusal.bad_name)
+    "resume" => :resume(arguments)
     "add" => :add(parse_track(arguments))
     "withdraw" => :withdraw(parse_id(arguments))
     "vote" => :vote(parse_id(arguments), true)

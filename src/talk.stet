@@ -2,7 +2,7 @@
 import codec
 import net
 import server/listener
-import ./guests { Name, Token }
+import ./guests { PhoneId }
 import ./refusal { Refusal }
 import ./requests { Request }
 import ./state
@@ -17,41 +17,48 @@ pub const options: listener.Options = listener.Options {
   files_per_connection: 0,
 }
 
-// What the server knows about one connection.
-type Phone { token: Token? = none }
+// However the connection ends, its Phone is dropped, and that runs the cleanup.
+unique type Phone { id: PhoneId } cleanup disconnect(id)
+
+fn disconnect(phone: PhoneId) {
+  if state.read(party => party.has_phone(phone)) {
+    state.change((party, _) => party.disconnect(phone))
+  }
+}
 
 pub fn handle_connection(edit connection: listener.Connection) {
-  var phone = Phone {}
+  phone = Phone { id: PhoneId(Random.below(1 << 62)) }
   loop {
     connection.mark_idle()  // A shutdown doesn't wait for a connection that is between requests.
     line = connection.read_line(max_line_size)
     phone.run(edit connection, requests.parse(line)) catch Refusal(refusal) {
       connection.send("error {refusal.name}\n")
 
-      // The client may be speaking another protocol, so its later lines mustn't run as commands.
-      if refusal is :unknown_command { return }
+      // The client may be speaking another protocol or guessing, so its later lines mustn't run.
+      if refusal is :unknown_command | :bad_token { return }
     }
 
     // A guest may have nothing to say for hours. TCP keepalive drops a phone that has gone.
-    if phone.token is not none { connection.idle_timeout = forever }
+    is_guest = state.read(party => party.has_phone(phone.id))
+    connection.idle_timeout = if is_guest { forever } else { options.idle_timeout }
   }
 }
 
-fn Phone.run(edit self, edit connection: listener.Connection, request: Request) {
+fn Phone.run(self, edit connection: listener.Connection, request: Request) {
   reply = match request {
-    :join(name) => "ok {@join(name)}"
-    :add(track) => {
-      token = @joined()
-      "ok {state.change((party, now) => party.add(token, track, now))}"
+    :join(name) => {
+      token = codec.hex(Random.bytes(16))
+      state.change((party, _) => party.join(@id, name, token))
+      "ok {token}"
     }
-    :withdraw(id) => {
-      token = @joined()
-      state.change((party, now) => party.withdraw(token, id, now))
+    :resume(token) => "ok {state.change((party, _) => party.resume(@id, token))}"
+    :add(track) => "ok {state.change((party, now) => party.add(@id, track, now))}"
+    :withdraw(song) => {
+      state.change((party, now) => party.withdraw(@id, song, now))
       "ok"
     }
-    :vote(id, is_for) => {
-      token = @joined()
-      state.change((party, _) => party.vote(token, id, is_for))
+    :vote(song, is_for) => {
+      state.change((party, _) => party.vote(@id, song, is_for))
       "ok"
     }
     :list => {
@@ -62,16 +69,6 @@ fn Phone.run(edit self, edit connection: listener.Connection, request: Request) 
   }
 
   connection.send("{reply}\n")
-}
-
-fn Phone.joined(self) -> Token { @token else fail Refusal.not_joined }
-
-fn Phone.join(edit self, name: Name) -> Token {
-  if @token is not none { fail Refusal.already_joined }
-  token = codec.hex(Random.bytes(16))
-  state.change((party, _) => party.join(name, token))
-  @token = token
-  token
 }
 
 fn send_list(edit connection: listener.Connection) {
