@@ -6,7 +6,7 @@ import ./refusal { Refusal }
 pub const max_guests = 200
 const max_name_size = 64
 
-// A guest's number. Seats are given out in order of arrival.
+// A guest's number. Seats are given out in order of arrival, and reused once all have been taken.
 pub type Seat = Int where 0 <= it < max_guests
 
 // Every phone shows a name as one word of a line, so it mustn't be able to pass for anything more.
@@ -21,7 +21,12 @@ pub type Token = Text
 // Stands for one connection.
 pub type PhoneId = distinct Int
 
-data Guest { name: Name, name_key: Text, token: Token }
+// A guest who has left has no token. Their seat is kept for them until it's needed.
+data Guest { name: Name, name_key: Text, token: Token? }
+
+fn Guest.has_token(self, given: Str) -> Bool {
+  @token is some(token) and sha256.constant_time_eq(token, given)
+}
 
 pub type Roster { guests: List<Guest> = [], phones: Map<PhoneId, Seat> = Map() }
   where guests.size <= max_guests
@@ -33,22 +38,46 @@ pub fn Roster.seat_of(self, phone: PhoneId) -> Seat? { @phones.get(phone) }
 
 pub fn Roster.name_of(self, seat: Seat) -> Name { @guests[seat].name }
 
-pub fn Roster.join(edit self, phone: PhoneId, name: Name, token: Token) {
+// The seats of the guests who have left.
+pub fn Roster.vacated(self) -> List<Seat> {
+  var seats = List<Seat>()
+  for seat, guest in @guests {
+    if guest.token is none { seats.push(seat) }
+  }
+
+  seats
+}
+
+// Seats a guest. `spare` is one of the vacated seats, to use if there's no other.
+pub fn Roster.join(edit self, phone: PhoneId, name: Name, token: Token, spare: Seat? = none) {
   if @phones.has(phone) { fail Refusal.already_joined }
-  name_key = unicode.name_key(name)
-  if @guests.any(guest => guest.name_key == name_key) { fail Refusal.name_taken }
-  if @guests.size == max_guests { fail Refusal.party_full }
-  @phones[phone] = @guests.size
-  @guests.push(Guest { name, name_key, token })
+  guest = Guest { name, name_key: unicode.name_key(name), token }
+
+  // Someone who comes back gets their old seat, and with it the time that they've had.
+  own_seat = @guests.find_where(other => other.name_key == guest.name_key)
+  if own_seat is none and @guests.size < max_guests {
+    @phones[phone] = @guests.size
+    return @guests.push(guest)
+  }
+
+  seat: Seat = own_seat else spare else fail Refusal.party_full
+  if @guests[seat].token is not none { fail Refusal.name_taken }
+  @phones[phone] = seat
+  @guests[seat] = guest
 }
 
 // Lets a phone speak for the guest who has this token, and returns their name.
 pub fn Roster.resume(edit self, phone: PhoneId, token: Str) -> Name {
   if @phones.has(phone) { fail Refusal.already_joined }
-  seat = @guests.find_where(guest => sha256.constant_time_eq(guest.token, token))
-    else fail Refusal.bad_token
+  seat = @guests.find_where(guest => guest.has_token(token)) else fail Refusal.bad_token
   @phones[phone] = seat
   @name_of(seat)
 }
 
 pub fn Roster.disconnect(edit self, phone: PhoneId) { _ = @phones.swap_remove(phone) }
+
+// None of the guest's phones speaks for the seat after this, since it may go to someone else.
+pub fn Roster.leave(edit self, seat: Seat) {
+  @guests[seat].token = none
+  @phones.retain((_, held) => held != seat)
+}

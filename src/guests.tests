@@ -21,3 +21,14 @@ test "only the whole token resumes a guest" {
   expect roster.resume(PhoneId(2), "secret") == "ann"
   expect roster.seat_of(PhoneId(2)) == 0
 }
+
+test "leaving signs out every phone, and frees the name" {
+  var roster = Roster()
+  roster.join(PhoneId(1), "ann", "old")
+  _ = roster.resume(PhoneId(2), "old")
+  roster.leave(0)
+  roster.join(PhoneId(3), "Ann", "new")
+  expect roster.seat_of(PhoneId(3)) == 0
+  expect roster.seat_of(PhoneId(each(1, 2))) is none
+  expect roster.resume(PhoneId(4), "old") fails :bad_token
+}

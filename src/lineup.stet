@@ -77,6 +77,25 @@ pub fn Lineup.withdraw(edit self, guest: Seat, id: SongId, now: Int) {
   @replan(min(at, announced))
 }
 
+// Removes a guest's votes, and those of their songs that haven't been announced.
+pub fn Lineup.leave(edit self, guest: Seat) {
+  var waiting = @songs.split_off(min(announced, @songs.size))
+  for song in waiting {
+    if song.guest == guest { @votes.forget_song(song.id) }
+  }
+
+  waiting.retain(song => song.guest != guest)
+  @songs.append(waiting)
+  @votes.forget_voter(guest)
+  @replan(announced)
+}
+
+// Picks one of these seats for a newcomer. A seat keeps its time, so that even a new name doesn't
+// always wipe that out, and the least is the fairest to someone who really is new.
+pub fn Lineup.best_spare(self, vacated: [Seat]) -> Seat? {
+  vacated.filter(seat => not @songs.any(song => song.guest == seat)).min_by(seat => @times[seat])
+}
+
 // Starts the next song if the current one is over. However late this is called, none is skipped.
 pub fn Lineup.advance(edit self, now: Int) {
   if @ends_at() is some(end) and end <= now { @end_current_song(now) }

@@ -112,6 +112,19 @@ test "a guest keeps their songs through a dropped connection" with scenarios {
   })
 }
 
+test "a song that's added as its guest leaves from another phone isn't left behind" with scenarios {
+  with_server(() => {
+    token = join("ann")
+    expect send("tablet", "resume {token}\nadd 60 A | a1\nadd 60 B | a2\n")
+      == "ok ann\nok 1\nok 2\n"
+    steps = [("ann", "leave\n"), ("tablet", "add 60 C | a3\n")]
+    replies = simulate(only: [], () => tasks.map(steps, step => send(step.0, step.1)))
+    expect replies[0] == "ok\n"
+    expect replies[1] == "ok 3\n" or replies[1] == "error not_joined\n"
+    expect titles() == "a1 a2"
+  })
+}
+
 test "a line that isn't a command closes the connection" with scenarios {
   with_server(() => {
     reply = write_bytes("a", "dance\njoin ann\n", 1s)

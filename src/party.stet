@@ -15,12 +15,18 @@ fn Party.seat_of(self, phone: PhoneId) -> Seat {
 pub fn Party.has_phone(self, phone: PhoneId) -> Bool { @roster.seat_of(phone) is not none }
 
 pub fn Party.join(edit self, phone: PhoneId, name: Name, token: Token) {
-  @roster.join(phone, name, token)
+  @roster.join(phone, name, token, @lineup.best_spare(@roster.vacated()))
 }
 
 pub fn Party.resume(edit self, phone: PhoneId, token: Str) -> Name { @roster.resume(phone, token) }
 
 pub fn Party.disconnect(edit self, phone: PhoneId) { @roster.disconnect(phone) }
+
+pub fn Party.leave(edit self, phone: PhoneId) {
+  guest = @seat_of(phone)
+  @roster.leave(guest)
+  @lineup.leave(guest)
+}
 
 pub fn Party.add(edit self, phone: PhoneId, track: Track, now: Int) -> SongId {
   guest = @seat_of(phone)

@@ -7,6 +7,7 @@ import ./songs { Label, Length, SongId, Track }
 pub type Request =
   | join(Name)
   | resume(Token)
+  | leave
   | add(Track)
   | withdraw(SongId)
   | vote(id: SongId, is_for: Bool)
@@ -20,6 +21,7 @@ pub fn parse(line: [u8]) -> Request {
   match command {
     "join" => :join(Name.of(arguments) else fail Refusal.bad_name)
     "resume" => :resume(arguments)
+    "leave" => without_arguments(:leave, arguments)
     "add" => :add(parse_track(arguments))
     "withdraw" => :withdraw(parse_id(arguments))
     "vote" => :vote(parse_id(arguments), true)

@@ -52,6 +52,10 @@ fn Phone.run(self, edit connection: listener.Connection, request: Request) {
       "ok {token}"
     }
     :resume(token) => "ok {state.change((party, _) => party.resume(@id, token))}"
+    :leave => {
+      state.change((party, _) => party.leave(@id))
+      "ok"
+    }
     :add(track) => "ok {state.change((party, now) => party.add(@id, track, now))}"
     :withdraw(song) => {
       state.change((party, now) => party.withdraw(@id, song, now))

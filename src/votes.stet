@@ -17,3 +17,9 @@ pub fn Votes.set(edit self, id: SongId, voter: Seat, is_for: Bool) {
 }
 
 pub fn Votes.forget_song(edit self, id: SongId) { _ = @voters.swap_remove(id) }
+
+pub fn Votes.forget_voter(edit self, voter: Seat) {
+  for _, edit voters in @voters {
+    if voters.has(voter) { voters.edit_value(seats => _ = seats.swap_remove(voter)) }
+  }
+}
