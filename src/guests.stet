@@ -6,6 +6,10 @@ import ./refusal { Refusal }
 pub const max_guests = 200
 const max_name_size = 64
 
+// Phones drop their connections in a pocket, so a guest has gone home only after this long without
+// one, in milliseconds.
+const max_absence = 60 * 60 * 1_000
+
 // A guest's number. Seats are given out in order of arrival, and reused once all have been taken.
 pub type Seat = Int where 0 <= it < max_guests
 
@@ -22,7 +26,7 @@ pub type Token = Text
 pub type PhoneId = distinct Int
 
 // A guest who has left has no token. Their seat is kept for them until it's needed.
-data Guest { name: Name, name_key: Text, token: Token? }
+data Guest { name: Name, name_key: Text, token: Token?, away_since: Int? = none }
 
 fn Guest.has_token(self, given: Str) -> Bool {
   @token is some(token) and sha256.constant_time_eq(token, given)
@@ -71,13 +75,24 @@ pub fn Roster.resume(edit self, phone: PhoneId, token: Str) -> Name {
   if @phones.has(phone) { fail Refusal.already_joined }
   seat = @guests.find_where(guest => guest.has_token(token)) else fail Refusal.bad_token
   @phones[phone] = seat
+  @guests[seat].away_since = none
   @name_of(seat)
 }
 
-pub fn Roster.disconnect(edit self, phone: PhoneId) { _ = @phones.swap_remove(phone) }
+pub fn Roster.disconnect(edit self, phone: PhoneId, now: Int) {
+  seat = @phones.swap_remove(phone) else return
+  if not @phones.any((_, held) => held == seat) { @guests[seat].away_since = now }
+}
+
+// Returns when the next absent guest will count as having left, and their seat.
+pub fn Roster.next_departure(self) -> (Int, Seat)? {
+  since = try @guests.filter_map(guest => guest.away_since).min()
+  (since + max_absence, try @guests.find_where(guest => guest.away_since == since))
+}
 
 // None of the guest's phones speaks for the seat after this, since it may go to someone else.
 pub fn Roster.leave(edit self, seat: Seat) {
   @guests[seat].token = none
+  @guests[seat].away_since = none
   @phones.retain((_, held) => held != seat)
 }

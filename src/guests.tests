@@ -15,7 +15,7 @@ test "a full party takes nobody else" {
 test "only the whole token resumes a guest" {
   var roster = Roster()
   roster.join(PhoneId(1), "ann", "secret")
-  roster.disconnect(PhoneId(1))
+  roster.disconnect(PhoneId(1), 0)
   expect roster.seat_of(PhoneId(1)) is none
   expect roster.resume(PhoneId(2), each("", "secre", "secrets", "ann")) fails :bad_token
   expect roster.resume(PhoneId(2), "secret") == "ann"
@@ -31,4 +31,17 @@ test "leaving signs out every phone, and frees the name" {
   expect roster.seat_of(PhoneId(3)) == 0
   expect roster.seat_of(PhoneId(each(1, 2))) is none
   expect roster.resume(PhoneId(4), "old") fails :bad_token
+}
+
+test "a guest is absent only while none of their phones is connected" {
+  var roster = Roster()
+  roster.join(PhoneId(1), "ann", "secret")
+  _ = roster.resume(PhoneId(2), "secret")
+  roster.disconnect(PhoneId(1), 10)
+  expect roster.next_departure() is none
+  roster.disconnect(PhoneId(2), 20)
+  roster.disconnect(PhoneId(2), 30)
+  expect roster.next_departure() == (20 + max_absence, 0)
+  _ = roster.resume(PhoneId(3), "secret")
+  expect roster.next_departure() is none
 }

@@ -125,6 +125,21 @@ test "a song that's added as its guest leaves from another phone isn't left behi
   })
 }
 
+test "a guest whose phone has been gone for an hour has left" with scenarios {
+  with_server(() => {
+    token = join("ann")
+    _ = join("bob")
+    for i in 1..=9 { _ = send("ann", "add 1000 A{i} | a{i}\n") }
+    close("ann")
+    wait(59m)
+    expect titles() == "a4 a5 a6 a7 a8 a9"
+    wait(2m)
+    expect titles() == "a4 a5"
+    expect send("ann", "resume {token}\n") == "error bad_token\n"
+    expect send("bob", "add 60 B | b1\n") == "ok 10\n"
+  })
+}
+
 test "a line that isn't a command closes the connection" with scenarios {
   with_server(() => {
     reply = write_bytes("a", "dance\njoin ann\n", 1s)

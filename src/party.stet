@@ -20,10 +20,11 @@ pub fn Party.join(edit self, phone: PhoneId, name: Name, token: Token) {
 
 pub fn Party.resume(edit self, phone: PhoneId, token: Str) -> Name { @roster.resume(phone, token) }
 
-pub fn Party.disconnect(edit self, phone: PhoneId) { @roster.disconnect(phone) }
+pub fn Party.disconnect(edit self, phone: PhoneId, now: Int) { @roster.disconnect(phone, now) }
 
-pub fn Party.leave(edit self, phone: PhoneId) {
-  guest = @seat_of(phone)
+pub fn Party.leave(edit self, phone: PhoneId) { @vacate(@seat_of(phone)) }
+
+fn Party.vacate(edit self, guest: Seat) {
   @roster.leave(guest)
   @lineup.leave(guest)
 }
@@ -41,8 +42,13 @@ pub fn Party.withdraw(edit self, phone: PhoneId, id: SongId, now: Int) {
   @lineup.withdraw(@seat_of(phone), id, now)
 }
 
-// Does whatever has come due.
-pub fn Party.advance(edit self, now: Int) { @lineup.advance(now) }
+// Does one thing that has come due, if there is any.
+pub fn Party.advance(edit self, now: Int) {
+  if @roster.next_departure() is some((time, guest)) and time <= now { return @vacate(guest) }
+  @lineup.advance(now)
+}
 
 // When `advance` will next have something to do.
-pub fn Party.due_at(self) -> Int? { @lineup.ends_at() }
+pub fn Party.due_at(self) -> Int? {
+  [@lineup.ends_at(), @roster.next_departure().map(((time, _)) => time)].filter_map(it => it).min()
+}

@@ -22,7 +22,7 @@ unique type Phone { id: PhoneId } cleanup disconnect(id)
 
 fn disconnect(phone: PhoneId) {
   if state.read(party => party.has_phone(phone)) {
-    state.change((party, _) => party.disconnect(phone))
+    state.change((party, now) => party.disconnect(phone, now))
   }
 }
 
