@@ -2,6 +2,7 @@
 // race can be repeated.
 import tasks
 import server/scenarios { checkpoint, close, send_sigterm, wait, write_bytes }
+import ./mirror { Mirror }
 
 fn with_server(scenario: fn()) {
   scenarios.run(main, settings: ["--listen", "127.0.0.1:8090"], scenario)
@@ -19,11 +20,15 @@ fn join(name: Str) -> Text {
   send(name, "join {name}\n").trim().strip_prefix("ok ") else panic("{name} couldn't join")
 }
 
-// The fields of each song's line in the reply to `list`.
-fn listing() -> List<List<Text>> {
+// The songs' lines in the reply to `list`.
+fn listed() -> Text {
   lines = send("lister", "list\n").lines().filter(line => line.starts_with("song "))
   close("lister")
-  lines.map(line => line.words().map(word => Text(word)))
+  lines.map(line => "{line}\n").join("")
+}
+
+fn listing() -> List<List<Text>> {
+  listed().lines().map(line => line.words().map(word => Text(word)))
 }
 
 fn titles() -> Text { listing().map(words => words[words.size - 1]).join(" ") }
@@ -137,6 +142,65 @@ test "a guest whose phone has been gone for an hour has left" with scenarios {
     expect titles() == "a4 a5"
     expect send("ann", "resume {token}\n") == "error bad_token\n"
     expect send("bob", "add 60 B | b1\n") == "ok 10\n"
+  })
+}
+
+test "a watcher gets the queue, and then only what changes" with scenarios {
+  with_server(() => {
+    _ = join("ann")
+    _ = send("ann", "add 60 A | a1\nadd 60 B | a2\nadd 60 C | a3\n")
+    start = start_times()[0]
+    expect send("speaker", "watch\n").starts_with("""
+      clear
+      add 1 0 ann 60 0 A | a1
+      add 2 1 ann 60 0 B | a2
+      add 3 2 ann 60 0 C | a3
+      end 3 {start}
+      ok
+      """)
+
+    _ = send("ann", "add 60 D | a4\nvote 4\nvote 4\n")
+    expect receive("speaker") == """
+      add 4 3 ann 60 0 D | a4
+      end 4 {start}
+      move 3 4
+      votes 4 1
+      end 5 {start}
+
+      """
+
+    wait(70s)
+    expect receive("speaker") == "drop 1\nend 6 {start_times()[0]}\n"
+  })
+}
+
+test "a guest's copy shows a change before the reply to it" with scenarios {
+  with_server(() => {
+    _ = join("ann")
+    _ = send("ann", "watch\n")
+    expect send("ann", "add 60 A | a1\n")
+      == "add 1 0 ann 60 0 A | a1\nend 1 {start_times()[0]}\nok 1\n"
+  })
+}
+
+test "every copy is the same after guests act at once" with scenarios {
+  with_server(() => {
+    scripts = [
+      ("ann", "watch\nadd 200 A | a1\nadd 90 B | a2\nadd 300 A | a3\nvote 5\nwithdraw 1\n"),
+      ("bob", "add 100 A | b1\nadd 400 C | b2\nwatch\nvote 6\nadd 50 B | b3\nwithdraw 2\n"),
+      ("cat", "add 150 B | c1\nvote 4\nadd 70 C | c2\nleave\nwatch\n"),
+    ]
+    for (name, _) in scripts { _ = join(name) }
+    heard = simulate(only: [], () => tasks.map(scripts, script => send(script.0, script.1)))
+    var versions = Set<Int>()
+    for at, (name, _) in scripts {
+      var phone = Mirror()
+      phone.follow(heard[at] + receive(name))
+      expect phone.screen() == listed()
+      versions.add(phone.version)
+    }
+
+    expect versions.size == 1
   })
 }
 

@@ -11,6 +11,7 @@ pub type Request =
   | add(Track)
   | withdraw(SongId)
   | vote(id: SongId, is_for: Bool)
+  | watch
   | list
   | time
 
@@ -26,6 +27,7 @@ pub fn parse(line: [u8]) -> Request {
     "withdraw" => :withdraw(parse_id(arguments))
     "vote" => :vote(parse_id(arguments), true)
     "unvote" => :vote(parse_id(arguments), false)
+    "watch" => without_arguments(:watch, arguments)
     "list" => without_arguments(:list, arguments)
     "time" => without_arguments(:time, arguments)
     else => fail Refusal.unknown_command

@@ -1,17 +1,32 @@
-// The party that all connections share, and its clock. A change runs on a draft, so if it fails or
-// panics, the party stays as it was and the other connections carry on.
-import shared_state { SharedState }
+// The party that all connections share, its clock and its latest updates. A change runs on a draft,
+// so if it fails or panics, the party stays as it was and the other connections carry on.
+import shared_state { Queue, SharedState, Visitor }
 import tasks
+import ./lineup { Lineup }
 import ./party { Party }
+import ./wire
 
-const changed = tasks.Notify.new()
+// A phone that falls further behind than this is sent the whole queue again.
+const max_recent_updates = 256
+
+// This is woken by every change.
+pub const changed = tasks.Notify.new()
 
 pub shared port Shared = SharedState<State>
 
-pub type State { party: Party, opened: MonotonicTime }
+// Each update is written once, so every phone gets the same ones in the same order. The last of
+// `recent` leads to `version`.
+pub type State {
+  party: Party,
+  opened: MonotonicTime,
+  version: Int = 0,
+  recent: Queue<Frozen<Text>> = Queue(),
+}
+
+fn State.visit_tables(edit self, edit visitor: Visitor) { @recent.visit(edit visitor) }
 
 pub fn new() -> SharedState<State> {
-  shared_state.new(State { party: Party(), opened: Clock.monotonic() })
+  shared_state.new(State { party: Party(), opened: Clock.monotonic() }, State.visit_tables)
 }
 
 // The party's clock counts milliseconds since the server started.
@@ -26,9 +41,35 @@ pub fn read<R: Owned>(look: pure fn(Party) -> R uses nothing) -> R {
 // Every change goes through here. `apply` is given the party and the time.
 pub fn change<R: Owned, E>(apply: pure fn(edit Party, Int) -> R fails E uses nothing) -> R fails E {
   shared_state.change(Shared, (state, tx) => {
+    before = state.party.lineup
+    answer = apply(edit state.party, state.now())
+    state.publish(before)
     tx.wake_all(changed)
-    apply(edit state.party, state.now())
+    answer
   })
+}
+
+fn State.publish(edit self, before: Lineup) {
+  update = wire.update(before, @party.lineup, @version + 1) else return
+  @version += 1
+  @recent.push_back(Frozen.of(update))
+  if @recent.size() > max_recent_updates { @recent.pop_front() }
+}
+
+pub fn version() -> Int { shared_state.read(Shared, state => state.version) }
+
+pub type News = updates(List<Frozen<Text>>) | whole(Lineup)
+
+// Returns the latest version, and what brings a copy up to it from the version `seen`.
+pub fn news_since(seen: Int?) -> (Int, News) {
+  shared_state.read(Shared, state => (state.version, state.news_since(seen)))
+}
+
+fn State.news_since(self, seen: Int?) -> News {
+  missed = @version - (seen else return :whole(@party.lineup))
+  if missed > @recent.size() { return :whole(@party.lineup) }
+  first = @recent.size() - missed
+  :updates(List.filled_by(missed, i => @recent.get(first + i) else panic("it's in range")))
 }
 
 // Moves the party on as time passes, until the server stops.

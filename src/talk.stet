@@ -1,4 +1,5 @@
-// Handles one connection: it reads each line, carries it out, and sends the reply.
+// Handles one connection: it carries out each line, and keeps the phone's copy of the queue
+// current.
 import codec
 import net
 import server/listener
@@ -17,8 +18,9 @@ pub const options: listener.Options = listener.Options {
   files_per_connection: 0,
 }
 
-// However the connection ends, its Phone is dropped, and that runs the cleanup.
-unique type Phone { id: PhoneId } cleanup disconnect(id)
+// `seen` is the version of the phone's copy, if it's watching. However the connection ends, its
+// Phone is dropped, and that runs the cleanup.
+unique type Phone { id: PhoneId, seen: Int? = none } cleanup disconnect(id)
 
 fn disconnect(phone: PhoneId) {
   if state.read(party => party.has_phone(phone)) {
@@ -27,25 +29,38 @@ fn disconnect(phone: PhoneId) {
 }
 
 pub fn handle_connection(edit connection: listener.Connection) {
-  phone = Phone { id: PhoneId(Random.below(1 << 62)) }
+  var phone = Phone { id: PhoneId(Random.below(1 << 62)) }
   loop {
+    phone.catch_up(edit connection)
     connection.mark_idle()  // A shutdown doesn't wait for a connection that is between requests.
-    line = connection.read_line(max_line_size)
-    phone.run(edit connection, requests.parse(line)) catch Refusal(refusal) {
-      connection.send("error {refusal.name}\n")
+    line =
+      connection.read_line_or(max_line_size, state.changed, () => phone.is_behind()) else continue
+
+    reply = phone.run(edit connection, requests.parse(line)) catch Refusal(refusal) {
+      text = "error {refusal.name}"
 
       // The client may be speaking another protocol or guessing, so its later lines mustn't run.
-      if refusal is :unknown_command | :bad_token { return }
+      if refusal is :unknown_command | :bad_token { return connection.send("{text}\n") }
+      text
     }
 
-    // A guest may have nothing to say for hours. TCP keepalive drops a phone that has gone.
-    is_guest = state.read(party => party.has_phone(phone.id))
-    connection.idle_timeout = if is_guest { forever } else { options.idle_timeout }
+    // By the time that a phone has its reply, its copy shows what it did.
+    phone.catch_up(edit connection)
+    connection.send("{reply}\n")
+    connection.idle_timeout = phone.idle_timeout()
   }
 }
 
-fn Phone.run(self, edit connection: listener.Connection, request: Request) {
-  reply = match request {
+// A guest or a watcher may have nothing to say for hours. TCP keepalive drops a phone that has
+// gone.
+fn Phone.idle_timeout(self) -> Duration {
+  may_stay = @seen is not none or state.read(party => party.has_phone(@id))
+  if may_stay { forever } else { options.idle_timeout }
+}
+
+// Returns the line that ends the reply.
+fn Phone.run(edit self, edit connection: listener.Connection, request: Request) -> Text {
+  match request {
     :join(name) => {
       token = codec.hex(Random.bytes(16))
       state.change((party, _) => party.join(@id, name, token))
@@ -65,29 +80,50 @@ fn Phone.run(self, edit connection: listener.Connection, request: Request) {
       state.change((party, _) => party.vote(@id, song, is_for))
       "ok"
     }
+    :watch => {
+      @seen = send_news(edit connection, none)
+      "ok {state.now()}"
+    }
     :list => {
       send_list(edit connection)
       "ok {state.now()}"
     }
     :time => "ok {state.now()}"
   }
+}
 
-  connection.send("{reply}\n")
+fn Phone.is_behind(self) -> Bool { @seen is some(version) and version != state.version() }
+
+fn Phone.catch_up(edit self, edit connection: listener.Connection) {
+  if @is_behind() { @seen = send_news(edit connection, @seen) }
+}
+
+// Returns the version that the phone then has. Others don't wait for a slow phone, since only its
+// own task writes to it.
+fn send_news(edit connection: listener.Connection, seen: Int?) -> Int {
+  (version, news) = state.news_since(seen)
+  match news {
+    :updates(updates) => send_pieces(edit connection, updates.size, at => updates[at].value)
+    :whole(lineup) => {
+      connection.send(wire.clear)
+      send_pieces(edit connection, lineup.songs.size, at => wire.added(lineup, at))
+      connection.send(wire.end(lineup, version))
+    }
+  }
+
+  version
 }
 
 fn send_list(edit connection: listener.Connection) {
   lineup = state.read(party => party.lineup)
   starts = lineup.start_times()
-  send_lines(edit connection, lineup.songs.size, at => {
-    song = lineup.songs[at]
-    wire.listed(song, lineup.votes.count(song.id), starts[at])
-  })
+  send_pieces(edit connection, starts.size, at => wire.listed(lineup, at, starts[at]))
 }
 
-fn send_lines(edit connection: listener.Connection, count: Size, line: fn(Int) -> Text) {
+fn send_pieces(edit connection: listener.Connection, count: Size, piece: fn(Int) -> Text) {
   var chunk = ""
   for at in 0..count {
-    chunk.add(line(at))
+    chunk.add(piece(at))
     if chunk.size >= chunk_size { connection.send(replace(edit chunk, "")) }
   }
 
