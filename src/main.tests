@@ -1,7 +1,7 @@
 // These tests run the real main on a simulated network and clock, so a wait takes no time and a
 // race can be repeated.
 import tasks
-import server/scenarios { checkpoint, close, send_sigterm, wait, write_bytes }
+import server/scenarios { checkpoint, close, send_sigterm, wait, write_bytes, write_bytes_until }
 import ./mirror { Mirror }
 
 fn with_server(scenario: fn()) {
@@ -201,6 +201,42 @@ test "every copy is the same after guests act at once" with scenarios {
     }
 
     expect versions.size == 1
+  })
+}
+
+// Sends many requests, and waits for their one-line replies.
+fn send_all(connection: Str, requests: Str) -> List<Text> {
+  count = requests.count("\n")
+  reply =
+    write_bytes_until(connection, requests, 1m, it => it.bytes().count(b => b == '\n') >= count)
+  reply.bytes().utf8_lossy().lines().map(line => Text(line))
+}
+
+test "a flood of requests is slowed, and all are answered" with scenarios {
+  with_server(() => {
+    times = send_all("a", "time\n".repeat(200)).filter_map(line => line.trim_prefix("ok ").to_int())
+    expect times.size == 200
+    expect times[99] - times[0] < 50
+    expect 4_900 <= times[199] - times[0] <= 5_100
+  })
+}
+
+test "a phone that stops reading holds nobody up, and then gets the whole queue" with scenarios {
+  with_server(() => {
+    var phone = Mirror()
+    phone.follow(send("slow", "watch\n"))
+    label = "x".repeat(250)
+    for guest in 0..10 {
+      _ = join("guest{guest}")
+      replies = send_all("guest{guest}", "add 600 {label} | {label}\n".repeat(50))
+      expect replies.last() == "ok {50 * (guest + 1)}"
+    }
+
+    heard = receive("slow")
+    expect heard.contains("\nclear\n")
+    phone.follow(heard)
+    expect phone.version == 500
+    expect phone.screen() == listed()
   })
 }
 

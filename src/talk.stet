@@ -2,6 +2,8 @@
 // current.
 import codec
 import net
+import rate_limit { Bucket, BucketLimit }
+import tasks
 import server/listener
 import ./guests { PhoneId }
 import ./refusal { Refusal }
@@ -11,6 +13,9 @@ import ./wire
 
 const max_line_size = 1_024
 const chunk_size = 32 << 10  // A long reply is sent in pieces, so that it needs little memory.
+
+// Any request may cause work for every phone. The burst lets a guest add a whole playlist at once.
+const pace: BucketLimit = BucketLimit { n: 20, per: 1s, burst: 100 }
 
 pub const options: listener.Options = listener.Options {
   shutdown_timeout: 4s,
@@ -30,12 +35,14 @@ fn disconnect(phone: PhoneId) {
 
 pub fn handle_connection(edit connection: listener.Connection) {
   var phone = Phone { id: PhoneId(Random.below(1 << 62)) }
+  var allowance = Bucket.full(pace, Clock.monotonic())
   loop {
     phone.catch_up(edit connection)
     connection.mark_idle()  // A shutdown doesn't wait for a connection that is between requests.
     line =
       connection.read_line_or(max_line_size, state.changed, () => phone.is_behind()) else continue
 
+    wait_for_turn(edit connection, edit allowance)
     reply = phone.run(edit connection, requests.parse(line)) catch Refusal(refusal) {
       text = "error {refusal.name}"
 
@@ -48,6 +55,13 @@ pub fn handle_connection(edit connection: listener.Connection) {
     phone.catch_up(edit connection)
     connection.send("{reply}\n")
     connection.idle_timeout = phone.idle_timeout()
+  }
+}
+
+fn wait_for_turn(edit connection: listener.Connection, edit allowance: Bucket) {
+  while allowance.try_take(pace, Clock.monotonic()) is :wait(delay) {
+    connection.flush()
+    if tasks.sleep(delay) is not :woke { fail listener.EndReason.draining }
   }
 }
 
