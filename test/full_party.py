@@ -1,0 +1,142 @@
+#!/usr/bin/env python3
+"""full_party.py [BUSY_GUESTS [one-artist]]
+
+Runs a party through the built server with every seat taken. The busy guests fill their quotas, with
+the longest titles. Then it tries each command, and checks every copy of the queue against `list`.
+
+PROGRAM is the server's path, and PORT is a free port. With `one-artist`, every song has the same
+artist and length, which is the most work to order.
+"""
+import asyncio
+import os
+import random
+import subprocess
+import sys
+import time
+
+GUESTS, SONGS_EACH = 200, 50
+PORT = int(os.environ["PORT"])
+BUSY_GUESTS = int(sys.argv[1]) if sys.argv[1:] else 60
+ONE_ARTIST = sys.argv[2:] == ["one-artist"]
+
+
+class Phone:
+    """A connection, and its copy of the queue as a linked list that starts and ends at the id 0."""
+
+    async def connect(self):
+        self.reader, self.writer = await asyncio.open_connection("127.0.0.1", PORT)
+        self.replies = asyncio.Queue()
+        self.listener = asyncio.create_task(self.listen())
+        return self
+
+    async def listen(self):
+        async for line in self.reader:
+            word, _, rest = line.decode().rstrip("\n").partition(" ")
+            if word in ("ok", "error", "bye"):
+                self.replies.put_nowait((word, rest))
+            else:
+                self.follow(word, rest)
+
+    def follow(self, word, rest):
+        fields = rest.split(" ", 5)
+        if word == "song":
+            self.listed.append(rest)
+        elif word == "clear":
+            self.songs, self.next, self.previous = {}, {"0": "0"}, {"0": "0"}
+        elif word == "add":
+            self.songs[fields[0]] = fields[2:]
+            self.link(*fields[:2])
+        elif word == "move":
+            self.unlink(fields[0])
+            self.link(*fields)
+        elif word == "drop":
+            self.unlink(rest)
+            del self.songs[rest]
+        elif word == "votes":
+            self.songs[fields[0]][2] = fields[1]
+        else:
+            assert word == "end", word
+            self.started_at = int(fields[1])
+
+    def link(self, song, after):
+        following = self.next[after]
+        self.next[after], self.previous[song] = song, after
+        self.next[song], self.previous[following] = following, song
+
+    def unlink(self, song):
+        after, following = self.previous.pop(song), self.next.pop(song)
+        self.next[after], self.previous[following] = following, after
+
+    def screen(self):
+        lines, song, start = [], self.next["0"], self.started_at
+        while song != "0":
+            lines.append(" ".join([song, str(start), *self.songs[song]]))
+            start += int(self.songs[song][1]) * 1000
+            song = self.next[song]
+        return lines
+
+    async def ask(self, request, expected="ok"):
+        self.listed = []
+        self.writer.write(request.encode() + b"\n")
+        word, rest = await self.replies.get()
+        assert word == expected, (request[:20], word, rest)
+        return rest
+
+
+def new_song(rng):
+    # No song is short enough to end during the test.
+    seconds, artist = (1200, 0) if ONE_ARTIST else (rng.randint(900, 1200), rng.randrange(300))
+    return f"add {seconds} {artist:a>256} | {'t' * 256}"
+
+
+async def timed(name, request):
+    start = time.monotonic()
+    await request
+    print(f"{name}: {(time.monotonic() - start) * 1000:.0f} ms")
+
+
+async def party():
+    rng = random.Random(1)
+    watchers = [await Phone().connect()]
+    await watchers[0].ask("watch")
+    guests = [await Phone().connect() for _ in range(GUESTS)]
+    tokens = [await guest.ask(f"join {seat:g>64}") for seat, guest in enumerate(guests)]
+    assert await watchers[0].ask("join late", "error") == "party_full"
+    busy = guests[:BUSY_GUESTS]
+
+    async def fill(guest):
+        guest.ids = [await guest.ask(new_song(rng)) for _ in range(SONGS_EACH)]
+
+    await timed("filling the queue", asyncio.gather(*map(fill, busy)))
+    assert await guests[0].ask(new_song(rng), "error") == "too_many_songs"
+
+    watchers += [await Phone().connect() for _ in range(2)]
+    await timed("watch", watchers[1].ask("watch"))
+    assert len(watchers[1].screen()) == BUSY_GUESTS * SONGS_EACH
+    await timed("vote", guests[1].ask(f"vote {guests[2].ids[-1]}"))
+    votes = [guest.ask(f"vote {rng.choice(rng.choice(busy).ids)}") for guest in guests]
+    await timed("everyone voting", asyncio.gather(*votes))
+    await timed("unvote", guests[1].ask(f"unvote {guests[2].ids[-1]}"))
+    await timed("withdraw", guests[0].ask(f"withdraw {guests[0].ids[0]}"))
+    await timed("add", guests[0].ask(new_song(rng)))
+    await timed("resume", watchers[2].ask(f"resume {tokens[BUSY_GUESTS - 1]}"))
+    await timed("leave", watchers[2].ask("leave"))
+    await watchers[2].ask("watch")
+
+    await timed("list", guests[0].ask("list"))
+    assert len(guests[0].listed) == (BUSY_GUESTS - 1) * SONGS_EACH
+    for watcher in watchers:
+        await watcher.ask("time")
+        assert watcher.screen() == guests[0].listed
+    for phone in watchers + guests:
+        phone.writer.close()
+
+
+server = subprocess.Popen([os.environ["PROGRAM"], "--listen", f"127.0.0.1:{PORT}"], stdout=subprocess.PIPE)
+try:
+    assert server.stdout.readline().startswith(b"listening on")
+    asyncio.run(asyncio.wait_for(party(), 600))
+    server.terminate()
+    assert server.wait(10) == 0
+finally:
+    server.kill()
