@@ -28,19 +28,27 @@ fn Draft.find_new_artist(self, songs: [Song]) -> Size? {
   songs.find_where(song => song.artist_key != last)
 }
 
-// Returns a guest's songs, with the most votes first, and then the oldest.
-fn ranked(waiting: [Song], guest: Seat, votes: Votes) -> List<Song> {
-  waiting.filter(song => song.guest == guest).sorted_by(song => (-votes.count(song.id), song.id))
+// A lane holds the songs that one guest has waiting, with the most votes first, and then the
+// oldest.
+fn ranked(lane: [Song], votes: Votes) -> List<Song> {
+  lane.sorted_by(song => (-votes.count(song.id), song.id))
 }
 
-// A lane holds the songs that one guest has left. This returns the first guest to have arrived, of
-// those who have the least time and a song.
+// Returns a lane for each seat.
+fn lanes_of(waiting: [Song], votes: Votes) -> List<List<Song>> {
+  var lanes = List.filled(max_guests, List<Song>())
+  for song in waiting { lanes[song.guest].push(song) }
+  lanes.map(lane => ranked(lane, votes))
+}
+
+// Of the guests who have a song left, returns the first that has had the least time.
 fn Draft.first_due(self, lanes: [List<Song>]) -> Seat? {
-  var best: Seat? = none
+  var best: Seat? = none, least = 0
   for guest in 0..max_guests {
-    if lanes[guest].is_empty() { continue }
-    if best is some(leader) and @times[leader] <= @times[guest] { continue }
-    best = guest
+    if (best is none or @times[guest] < least) and not lanes[guest].is_empty() {
+      best = guest
+      least = @times[guest]
+    }
   }
 
   best
@@ -62,7 +70,7 @@ pub fn plan(songs: [Song], fixed: Size, times: Times, votes: Votes) -> List<Song
   require fixed <= songs.size
 
   var draft = Draft(songs[..fixed], times)
-  var lanes = List.filled_by(max_guests, guest => ranked(songs[fixed..], guest, votes))
+  var lanes = lanes_of(songs[fixed..], votes)
   while draft.choose(lanes) is some((guest, at)) { draft.push(lanes[guest].remove(at)) }
   draft.songs
 }
@@ -91,7 +99,7 @@ pub fn replan_guest(
   require fixed <= songs.size
 
   var draft = Draft(songs[..fixed], times)
-  var lane = ranked(songs[fixed..], guest, votes)
+  var lane = ranked(songs[fixed..].filter(song => song.guest == guest), votes)
   for at in fixed..songs.size {
     other = songs[at]
     if other.guest == guest { continue }

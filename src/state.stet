@@ -17,7 +17,7 @@ pub shared port Shared = SharedState<State>
 // Each update is written once, so every phone gets the same ones in the same order. The last of
 // `recent` leads to `version`.
 pub type State {
-  party: Party,
+  party: Frozen<Party>,
   opened: MonotonicTime,
   version: Int = 0,
   recent: Queue<Frozen<Text>> = Queue(),
@@ -26,7 +26,10 @@ pub type State {
 fn State.visit_tables(edit self, edit visitor: Visitor) { @recent.visit(edit visitor) }
 
 pub fn new() -> SharedState<State> {
-  shared_state.new(State { party: Party(), opened: Clock.monotonic() }, State.visit_tables)
+  shared_state.new(
+    State { party: Frozen.of(Party()), opened: Clock.monotonic() },
+    State.visit_tables,
+  )
 }
 
 // The party's clock counts milliseconds since the server started.
@@ -34,16 +37,16 @@ fn State.now(self) -> Int { (Clock.monotonic() - @opened).ms() }
 
 pub fn now() -> Int { shared_state.read(Shared, state => state.now()) }
 
-pub fn read<R: Owned>(look: pure fn(Party) -> R uses nothing) -> R {
-  shared_state.read(Shared, state => look(state.party))
-}
+// The party as it is at this moment. It isn't copied, however long the queue is.
+pub fn current() -> Frozen<Party> { shared_state.read(Shared, state => state.party) }
 
 // Every change goes through here. `apply` is given the party and the time.
 pub fn change<R: Owned, E>(apply: pure fn(edit Party, Int) -> R fails E uses nothing) -> R fails E {
   shared_state.change(Shared, (state, tx) => {
-    before = state.party.lineup
-    answer = apply(edit state.party, state.now())
-    state.publish(before)
+    before = state.party
+    time = state.now()
+    answer = state.party.edit_value(party => apply(edit party, time))
+    state.publish(before.lineup)
     tx.wake_all(changed)
     answer
   })
@@ -58,7 +61,7 @@ fn State.publish(edit self, before: Lineup) {
 
 pub fn version() -> Int { shared_state.read(Shared, state => state.version) }
 
-pub type News = updates(List<Frozen<Text>>) | whole(Lineup)
+pub type News = updates(List<Frozen<Text>>) | whole(Frozen<Party>)
 
 // Returns the latest version, and what brings a copy up to it from the version `seen`.
 pub fn news_since(seen: Int?) -> (Int, News) {
@@ -66,8 +69,8 @@ pub fn news_since(seen: Int?) -> (Int, News) {
 }
 
 fn State.news_since(self, seen: Int?) -> News {
-  missed = @version - (seen else return :whole(@party.lineup))
-  if missed > @recent.size() { return :whole(@party.lineup) }
+  missed = @version - (seen else return :whole(@party))
+  if missed > @recent.size() { return :whole(@party) }
   first = @recent.size() - missed
   :updates(List.filled_by(missed, i => @recent.get(first + i) else panic("it's in range")))
 }
@@ -75,12 +78,12 @@ fn State.news_since(self, seen: Int?) -> News {
 // Moves the party on as time passes, until the server stops.
 pub fn keep_time() {
   while tasks.may_wait() {
-    due_at = read(party => party.due_at())
+    due_at = current().due_at()
     time_left = due_at.map(at => Duration.from_ms(at - now())) else forever
     if time_left <= 0s {
       change((party, time) => party.advance(time))
     } else {
-      _ = changed.wait_until(time_left, () => read(party => party.due_at()) != due_at)
+      _ = changed.wait_until(time_left, () => current().due_at() != due_at)
     }
   }
 }

@@ -28,9 +28,7 @@ pub const options: listener.Options = listener.Options {
 unique type Phone { id: PhoneId, seen: Int? = none } cleanup disconnect(id)
 
 fn disconnect(phone: PhoneId) {
-  if state.read(party => party.has_phone(phone)) {
-    state.change((party, now) => party.disconnect(phone, now))
-  }
+  if state.current().has_phone(phone) { state.change((party, now) => party.disconnect(phone, now)) }
 }
 
 pub fn handle_connection(edit connection: listener.Connection) {
@@ -68,7 +66,7 @@ fn wait_for_turn(edit connection: listener.Connection, edit allowance: Bucket) {
 // A guest or a watcher may have nothing to say for hours. TCP keepalive drops a phone that has
 // gone.
 fn Phone.idle_timeout(self) -> Duration {
-  may_stay = @seen is not none or state.read(party => party.has_phone(@id))
+  may_stay = @seen is not none or state.current().has_phone(@id)
   if may_stay { forever } else { options.idle_timeout }
 }
 
@@ -118,7 +116,8 @@ fn send_news(edit connection: listener.Connection, seen: Int?) -> Int {
   (version, news) = state.news_since(seen)
   match news {
     :updates(updates) => send_pieces(edit connection, updates.size, at => updates[at].value)
-    :whole(lineup) => {
+    :whole(party) => {
+      lineup = party.lineup
       connection.send(wire.clear)
       send_pieces(edit connection, lineup.songs.size, at => wire.added(lineup, at))
       connection.send(wire.end(lineup, version))
@@ -129,7 +128,8 @@ fn send_news(edit connection: listener.Connection, seen: Int?) -> Int {
 }
 
 fn send_list(edit connection: listener.Connection) {
-  lineup = state.read(party => party.lineup)
+  party = state.current()
+  lineup = party.lineup
   starts = lineup.start_times()
   send_pieces(edit connection, starts.size, at => wire.listed(lineup, at, starts[at]))
 }
