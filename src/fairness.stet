@@ -1,0 +1,65 @@
+// What it means for an order to be fair. Only claims use this, and none of it runs.
+import ./guests { Seat }
+import ./order { Times }
+import ./songs { Song, max_length }
+
+pub spec fn without_guest(songs: [Song], guest: Seat) -> [Song] {
+  songs.filter(song => song.guest != guest)
+}
+
+pub spec fn length_for(songs: [Song], guest: Seat) -> Int {
+  songs.sum(song => if song.guest == guest { song.length } else { 0 })
+}
+
+// The time that a guest will have had once these songs have played.
+pub spec fn time_after(songs: [Song], times: Times, guest: Seat) -> Int {
+  times[guest] + length_for(songs, guest)
+}
+
+// Apart from the first `fixed`, no song starts when its guest has had more time than this one.
+pub spec fn never_passes(songs: [Song], fixed: Size, times: Times, guest: Seat) -> Bool {
+  every at in fixed..songs.size {
+    time_after(songs[..at], times, songs[at].guest) <= time_after(songs[..at], times, guest)
+  }
+}
+
+// No song has to wait for one whose guest has had more time.
+pub spec fn is_fair(songs: [Song], fixed: Size, times: Times) -> Bool {
+  every at in fixed..songs.size { never_passes(songs[..at], fixed, times, songs[at].guest) }
+}
+
+pub proof fn one_more_song(songs: [Song], fixed: Size, times: Times, song: Song) {
+  claim if is_fair(songs, fixed, times) and never_passes(songs, fixed, times, song.guest) {
+    is_fair(songs + [song], fixed, times)
+  }
+
+  claim every guest: Seat {
+    if never_passes(songs, fixed, times, guest)
+        and time_after(songs, times, song.guest) <= time_after(songs, times, guest) {
+      never_passes(songs + [song], fixed, times, guest)
+    }
+  }
+}
+
+// However many songs a guest adds, the queue never puts them more than twenty minutes ahead of
+// someone who is waiting. If they're further ahead than that already, it gives them nothing more.
+pub proof fn nobody_takes_over(songs: [Song], fixed: Size, times: Times, at: Size, guest: Seat) {
+  require fixed <= at < songs.size and is_fair(songs, fixed, times)
+
+  spec before = songs[..at]
+  claim length_for(before, guest) == length_for(songs[..fixed], guest)
+    or time_after(before, times, guest)
+      <= time_after(before, times, songs[at].guest) + 20 * 60 * 1_000
+
+  lead_is_bounded(before, fixed, times, songs[at].guest, guest)
+}
+
+proof fn lead_is_bounded(songs: [Song], fixed: Size, times: Times, waiter: Seat, guest: Seat) {
+  require fixed <= songs.size and never_passes(songs, fixed, times, waiter)
+  claim length_for(songs, guest) == length_for(songs[..fixed], guest)
+    or time_after(songs, times, guest) <= time_after(songs, times, waiter) + max_length
+
+  if songs.size > fixed {
+    lead_is_bounded(songs[..songs.size - 1], fixed, times, waiter, guest)
+  }
+}
