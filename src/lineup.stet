@@ -1,5 +1,6 @@
 // The queue, and the playing time that each guest has had. Times are in milliseconds, and `now` is
 // a reading of the party's clock, which never goes back.
+import ./fairness { is_fair, without_guest }
 import ./guests { Name, Seat, max_guests }
 import ./order { Times }
 import ./refusal { Refusal }
@@ -20,6 +21,19 @@ pub type Lineup {
   level: Int = 0,  // the least time of any guest with a song, when there last was one
   last_id: SongId = 0,
 }
+  claim is_fair(@songs, announced, @times)
+
+  // No guest's time is ever wiped out.
+  claim every method except [replan] {
+    every guest: Seat { @times[guest] >= old @times[guest] }
+  }
+
+  // The song announced as next stays next, or begins to play, unless it's withdrawn.
+  claim every method except [withdraw, replan] { keeps_next(old @songs, @songs) }
+
+spec fn keeps_next(before: [Song], after: [Song]) -> Bool {
+  before.size < 2 or after.first_items(2) == before[..2] or after.first() == before[1]
+}
 
 pub fn Lineup.new() -> Lineup { Lineup {} }
 
@@ -38,17 +52,24 @@ pub fn Lineup.start_times(self) -> List<Int> {
 }
 
 pub fn Lineup.add(edit self, guest: Seat, name: Name, track: Track, now: Int) -> SongId {
+  claim succeeds == (old @songs.count(song => song.guest == guest) < 50)
+  claim if succeeds {
+    is_permutation(@songs, old @songs + [Song(result, guest, name, track)])
+  } else {
+    @songs == old @songs
+  }
+
   if @songs.count(song => song.guest == guest) >= max_songs_per_guest {
     fail Refusal.too_many_songs
   }
 
   // Nobody saves up time while they have no songs, or a latecomer would take over the speakers.
-  @times[guest] = max(@times[guest], @level)
+  var times = copy @times
+  times[guest] = max(times[guest], @level)
 
   if @songs.is_empty() { @started_at = now }
   @last_id += 1
-  @songs.push(Song(@last_id, guest, name, track))
-  @replan(announced)
+  @replan(@songs + [Song(@last_id, guest, name, track)], announced, times)
   @last_id
 }
 
@@ -58,6 +79,16 @@ fn Lineup.find(self, id: SongId) -> Size {
 
 // Casts a guest's vote for a song, or takes it back.
 pub fn Lineup.vote(edit self, voter: Seat, id: SongId, is_for: Bool) {
+  claim succeeds == old @songs.any(song => song.id == id)
+  claim is_permutation(@songs, old @songs)
+    and @times == old @times
+    and @started_at == old @started_at
+
+  // Only the songs of the guest who added this one can move.
+  claim if old @songs.first_where(song => song.id == id) is some(voted) {
+    without_guest(@songs, voted.guest) == without_guest(old @songs, voted.guest)
+  }
+
   at = @find(id)
   votes_before = @votes.count(id)
   @votes.set(id, voter, is_for)
@@ -68,26 +99,39 @@ pub fn Lineup.vote(edit self, voter: Seat, id: SongId, is_for: Bool) {
 
 // Removes one of a guest's own songs. If it's playing, they're charged for the part that was heard.
 pub fn Lineup.withdraw(edit self, guest: Seat, id: SongId, now: Int) {
+  spec found = old @songs.first_where(song => song.id == id)
+  claim succeeds == (found?.guest == guest)
+  claim if succeeds and found is some(song) {
+    is_permutation(@songs + [song], old @songs)
+  } else {
+    @songs == old @songs
+  }
+
+  claim old @songs.get(1)?.id == id or keeps_next(old @songs, @songs)
+
+  // If a new song is announced as next, it's chosen fairly too.
+  claim @songs.first_items(2) == (old @songs).first_items(2) or is_fair(@songs, 1, @times)
+
   at = @find(id)
   if @songs[at].guest != guest { fail Refusal.not_yours }
   if at == 0 { return @end_current_song(now) }
 
-  _ = @songs.remove(at)
   @votes.forget_song(id)
-  @replan(min(at, announced))
+  @replan(@songs[..at] + @songs[at + 1..], min(at, announced), @times)
 }
 
 // Removes a guest's votes, and those of their songs that haven't been announced.
 pub fn Lineup.leave(edit self, guest: Seat) {
-  var waiting = @songs.split_off(min(announced, @songs.size))
-  for song in waiting {
+  spec kept = min(2, old @songs.size)
+  claim is_permutation(@songs, (old @songs)[..kept] + without_guest((old @songs)[kept..], guest))
+
+  fixed = min(announced, @songs.size)
+  for song in @songs[fixed..] {
     if song.guest == guest { @votes.forget_song(song.id) }
   }
 
-  waiting.retain(song => song.guest != guest)
-  @songs.append(waiting)
   @votes.forget_voter(guest)
-  @replan(announced)
+  @replan(@songs[..fixed] + @songs[fixed..].filter(song => song.guest != guest), fixed, @times)
 }
 
 // Picks one of these seats for a newcomer. A seat keeps its time, so that even a new name doesn't
@@ -98,19 +142,37 @@ pub fn Lineup.best_spare(self, vacated: [Seat]) -> Seat? {
 
 // Starts the next song if the current one is over. However late this is called, none is skipped.
 pub fn Lineup.advance(edit self, now: Int) {
+  claim if old @songs.first() is some(song) and now >= old @started_at + song.length {
+    is_permutation(@songs, (old @songs)[1..])
+      and @times[song.guest] == old @times[song.guest] + song.length
+      and is_fair(@songs, 1, @times)
+  } else {
+    @songs == old @songs
+  }
+
   if @ends_at() is some(end) and end <= now { @end_current_song(now) }
 }
 
 fn Lineup.end_current_song(edit self, now: Int) {
-  song = @songs.remove(0)
-  @times[song.guest] += min(now - @started_at, song.length)
+  require now >= @started_at
+
+  song = @songs[0]
+  var times = copy @times
+  times[song.guest] += min(now - @started_at, song.length)
   @votes.forget_song(song.id)
   @started_at = now
-  @replan(1)
+  @replan(copy @songs[1..], 1, times)
 }
 
-// Reorders all but the first `fixed` songs.
-fn Lineup.replan(edit self, fixed: Size) {
-  @songs = order.plan(@songs, min(fixed, @songs.size), @times, @votes)
-  @level = @songs.map(song => @times[song.guest]).min() else @level
+// Replaces the songs and the times, and reorders all but the first `fixed` songs. The lineup's
+// claims about changes hold of this method's callers.
+fn Lineup.replan(edit self, songs: [Song], fixed: Size, times: Times) {
+  require fixed <= announced
+  spec kept = min(fixed, songs.size)
+  claim is_permutation(@songs, songs) and @songs[..kept] == songs[..kept] and @times == times
+  claim is_fair(@songs, fixed, @times)
+
+  @songs = order.plan(songs, min(fixed, songs.size), times, @votes)
+  @times = times
+  @level = songs.map(song => times[song.guest]).min() else @level
 }
