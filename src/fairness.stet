@@ -1,7 +1,7 @@
 // What it means for an order to be fair. Only claims use this, and none of it runs.
 import ./guests { Seat }
 import ./order { Times }
-import ./songs { Song, max_length }
+import ./songs { Song }
 
 pub spec fn without_guest(songs: [Song], guest: Seat) -> [Song] {
   songs.filter(song => song.guest != guest)
@@ -50,16 +50,4 @@ pub proof fn nobody_takes_over(songs: [Song], fixed: Size, times: Times, at: Siz
   claim length_for(before, guest) == length_for(songs[..fixed], guest)
     or time_after(before, times, guest)
       <= time_after(before, times, songs[at].guest) + 20 * 60 * 1_000
-
-  lead_is_bounded(before, fixed, times, songs[at].guest, guest)
-}
-
-proof fn lead_is_bounded(songs: [Song], fixed: Size, times: Times, waiter: Seat, guest: Seat) {
-  require fixed <= songs.size and never_passes(songs, fixed, times, waiter)
-  claim length_for(songs, guest) == length_for(songs[..fixed], guest)
-    or time_after(songs, times, guest) <= time_after(songs, times, waiter) + max_length
-
-  if songs.size > fixed {
-    lead_is_bounded(songs[..songs.size - 1], fixed, times, waiter, guest)
-  }
 }

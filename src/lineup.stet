@@ -8,10 +8,10 @@ import ./songs { Song, SongId, Track }
 import ./votes { Votes }
 
 // The quota is for each guest, so nobody can use up another's room.
-pub const max_songs_per_guest = 50
+const max_songs_per_guest = 50
 
 // The first song is playing, and the second is announced as next. Only the rest can be reordered.
-pub const announced = 2
+const announced = 2
 
 pub type Lineup {
   pub readonly songs: List<Song> = [],

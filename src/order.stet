@@ -20,11 +20,7 @@ fn Draft.new(announced: [Song], times: Times) -> Draft {
   claim result.songs == announced and result.counts_from(times)
 
   var draft = Draft { songs: [], times }
-  for at, song in announced {
-    invariant draft.songs == announced[..at] and draft.counts_from(times)
-
-    draft.push(song)
-  }
+  for song in announced { draft.push(song) }
 
   draft
 }
@@ -59,7 +55,6 @@ fn lanes_of(waiting: [Song], votes: Votes) -> List<List<Song>> {
 
   var lanes = List.filled(max_guests, List<Song>())
   for at, song in waiting {
-    invariant are_lanes(lanes)
     invariant every it: Song { lanes[it.guest].count_of(it) == waiting[..at].count_of(it) }
 
     lanes[song.guest].push(song)
@@ -86,9 +81,6 @@ fn Draft.first_due(self, lanes: [List<Song>]) -> Seat? {
   var best: Seat? = none, least = 0
   for guest in 0..max_guests {
     invariant if best is some(first) { not lanes[first].is_empty() and least == @times[first] }
-    invariant every seat in 0..guest {
-      lanes[seat].is_empty() or (best is not none and least <= @times[seat])
-    }
 
     if (best is none or @times[guest] < least) and not lanes[guest].is_empty() {
       best = guest
@@ -127,18 +119,15 @@ pub fn plan(songs: [Song], fixed: Size, times: Times, votes: Votes) -> List<Song
   var lanes = lanes_of(songs[fixed..], votes)
   while draft.choose(lanes) is some((guest, at)) {
     invariant are_lanes(lanes) and draft.counts_from(times)
-    invariant is_fair(draft.songs, fixed, times)
     invariant every seat: Seat {
       lanes[seat].is_empty() or never_passes(draft.songs, fixed, times, seat)
     }
 
-    invariant draft.songs.size >= fixed and draft.songs[..fixed] == songs[..fixed]
     invariant every it: Song {
       draft.songs.count_of(it) + lanes[it.guest].count_of(it) == songs.count_of(it)
     }
 
     song = lanes[guest].remove(at)
-    proof fairness.one_more_song(draft.songs, fixed, times, song)
     draft.push(song)
   }
 

@@ -4,7 +4,7 @@ import unicode
 import ./guests { Name, Seat }
 
 // Every guest gets their first song whole, so this bounds how far one can get ahead of another.
-pub const max_length = 20 * 60 * 1_000
+const max_length = 20 * 60 * 1_000
 const max_label_size = 256
 
 pub type SongId = Int
