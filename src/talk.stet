@@ -21,6 +21,7 @@ pub const options: listener.Options = listener.Options {
   shutdown_timeout: 4s,
   request_read_timeout: 30s,
   files_per_connection: 0,
+  memory_per_connection: 1 << 20,  // A slow phone keeps alive the queue that it's being sent.
 }
 
 // `seen` is the version of the phone's copy, if it's watching. However the connection ends, its
