@@ -2,14 +2,14 @@
 
 ## Open questions
 - **Is a latecomer owed the time that they missed?** We say no. Otherwise someone who came two hours
-  late would have the speakers to themselves. They go to the front, and then share equally.
+  late would have the speakers to themselves. They start level with whoever has had the least.
 - **May a guest jump their turn to keep an artist's songs apart?** We say no, since the spec says
   "never" of fairness and "where it can" of artists.
 - **May a vote shift other guests' start times?** We let it. If it brings a longer song forward, that
   guest's later turns come later, as fairness demands. The other songs keep their order.
 - **Does leaving withdraw the song announced as next?** We say no. Its guest can withdraw it first.
 - **What stops one person from joining under several names?** Nothing, as the spec has no accounts or
-  host. Each name gets a share, and anyone who can reach the port may join.
+  host. Each name gets a share and a seat, and anyone who can reach the port may join.
 - **Should a party outlive the server?** The spec doesn't ask for it, so a restart begins a new one.
 
 ## Rules that must always hold
@@ -20,3 +20,21 @@
 4. Every phone lists the same songs in the same order, with the same start times.
 5. My song stays in the queue until it has played once, or I withdraw it or leave.
 6. An artist isn't played twice running if a guest whose turn it is has something else waiting.
+   Rule 2 comes first, so a vote can list two together, but the next song is always chosen afresh.
+
+## Other rules
+- A song that's added to an empty queue starts at once, and each song ends at the length it was given.
+- A guest who withdraws their song as it plays is charged for the part that was heard.
+- Each guest has one vote for each song, including their own. Repeating a vote changes nothing.
+- The same song may be added twice, so check the queue before retrying an `add` that got no reply.
+- Names and artists match whatever their capitals, and artists whatever the spaces between words.
+- An artist can't contain `|`. No name, artist or title may be blank or have a control character.
+- A dropped connection isn't leaving. A guest has left after an hour with no phone connected.
+- Leaving ends the token and frees the name. Whoever joins under it next has that guest's time, and
+  their announced songs.
+- Once 200 names have been used, a newcomer takes the place of a guest who has left and has no song
+  in the queue. It's the one with the least time, and the newcomer takes on that time and their
+  place in a tie.
+- A connection may send 100 requests at once, and is then slowed to 20 a second.
+- A connection that isn't a guest's or watching is closed after a minute of silence, and any is
+  closed after a minute without reading what it's sent.

@@ -1,6 +1,97 @@
 # Fair Party Queue
 
-A TCP server for a music queue that a party's guests share.
+A TCP server for a music queue that a party's guests share. It orders the songs by how much playing
+time each guest has had, and keeps a copy of the queue current on every phone. It plays no sound
+itself: the speakers watch the queue as a phone does. The party is kept in memory.
 
     stet build
     tmp/main --listen 127.0.0.1:7700
+
+Listen on `0.0.0.0:7700` to let phones in. There's no password or encryption, so keep it to the
+party's own network. To try it, connect with any line client, such as `nc 127.0.0.1 7700`, and type
+the lines marked `>`. Your token and times will differ.
+
+    > join ann
+    ok 5f0c1e7a9b3d42868a1f6c0d2e4b7a93
+    > add 166 ABBA | Waterloo
+    ok 1
+    > add 209 Queen | Don't Stop Me Now
+    ok 2
+    > list
+    song 1 4000 ann 166 0 ABBA | Waterloo
+    song 2 170000 ann 209 0 Queen | Don't Stop Me Now
+    ok 9000
+
+## How the queue is ordered
+The first song is playing, and the second is announced as next. Those two stay put. Each later turn
+goes to the guest who will have had the least playing time by then, and they play their song with
+the most votes, or their oldest in a tie.
+
+- If that would be the same artist twice running, they play their best song by another artist. If
+  guests are level, the turn goes to one who has such a song, and then to the first to have arrived.
+- A vote moves only the songs of the guest who added that song. If it leaves one artist's songs
+  together, the server tries to part them when a song is next added or removed.
+- Nobody saves up time while they have no songs in the queue. When they add one, they're counted as
+  having had at least as much as the guest in the queue who has had the least.
+
+## The protocol
+Requests and replies are lines of UTF-8. Each request is answered in order, with `ok …` or
+`error REASON` (src/refusal.stet lists the reasons). Times are milliseconds on the server's clock,
+which starts at 0. A phone can set its own by NOW.
+
+| Request | Reply | What it does |
+|-|-|-|
+| `join NAME` | `ok TOKEN` | Arrives, under a name of one word |
+| `resume TOKEN` | `ok NAME` | Speaks for that guest on a new connection |
+| `add SECONDS ARTIST \| TITLE` | `ok ID` | Adds a song |
+| `withdraw ID` | `ok` | Removes one of your songs, even as it plays |
+| `vote ID`, `unvote ID` | `ok` | Casts your vote for a song, or takes it back |
+| `leave` | `ok` | Removes your votes, and your songs that aren't playing or next |
+| `watch` | an update, and `ok NOW` | Sends the queue, and from then on each change to it |
+| `list` | a line for each song, and `ok NOW` | Each is `song ID START GUEST SECONDS VOTES ARTIST \| TITLE` |
+| `time` | `ok NOW` | Reads the clock |
+
+The last three work without joining. An update is some of these lines, and always an `end`. Apply
+them in order, and redraw at the `end`. AFTER is the song that it goes behind, or 0 for the front.
+
+    clear                   empty your copy, since the whole queue follows
+    add ID AFTER GUEST SECONDS VOTES ARTIST | TITLE
+    move ID AFTER
+    drop ID
+    votes ID VOTES
+    end VERSION START       the first song began at START, and each other starts as the one before ends
+
+Copies with the same VERSION are the same. A phone that falls far behind gets a `clear` in place of
+the updates that it missed.
+
+The server closes the connection after `error unknown_command` or `error bad_token`, and after
+`bye REASON`, where the reason is `full`, `idle`, `line_too_long` or `shutting_down`.
+
+There's room for 200 guests with 50 songs each, of 1 to 1,200 seconds. A name may have 64 bytes, an
+artist or a title 256, and a line 1,024.
+
+## What's proved
+These are about the queue in src/lineup.stet, with each guest's time as it's counted there.
+- Beyond the two announced songs, no song is ahead of one whose guest will have had less time. Each
+  new next song is chosen by the same rule.
+- However many songs a guest adds, those beyond the announced two never take them more than twenty
+  minutes ahead of someone who is waiting.
+- A vote leaves the other guests' songs in the same order, and changes nobody's time.
+- The next song stays next until it begins to play, unless it's withdrawn.
+- Adding, voting, withdrawing, leaving and the end of a song add or remove just the songs that they
+  should. A song can be withdrawn by the guest who added it, and by no other.
+- A song that plays to its end adds its length to its guest's time, and no guest's time goes down.
+
+The rest is only tested. That includes the time that's counted for a latecomer or for a song that's
+cut short, ranking by votes, keeping artists apart, start times, which guest a connection speaks for,
+and that every copy lists the same order after the fewest moves. Random parties are checked against
+a plain model, and the whole server is run on a simulated network and a real one.
+
+slow/largest_party.sh fills all 10,000 places. A change then takes about 10 ms, or 50 ms if every
+song has the same artist and length.
+
+## The source
+- **order** puts songs in order, and **fairness** says what a fair order is.
+- **lineup** has the queue and the guests' times, **guests** has who is here, and **party** joins them.
+- **moves** and **wire** turn a change into an update, which **state** keeps for the phones.
+- **talk** handles a connection, whose lines **requests** parses.
