@@ -72,8 +72,8 @@ artist or a title 256, and a line 1,024.
 
 ## What's proved
 These are about the queue in src/lineup.stet, with each guest's time as it's counted there.
-- Beyond the two announced songs, no song is ahead of one whose guest will have had less time. Each
-  new next song is chosen by the same rule.
+- Beyond the two announced songs, no song is due to start while a guest who will have had less time
+  has one waiting. Each new next song is chosen by the same rule.
 - However many songs a guest adds, those beyond the announced two never take them more than twenty
   minutes ahead of someone who is waiting.
 - A vote leaves the other guests' songs in the same order, and changes nobody's time.
