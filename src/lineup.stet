@@ -23,6 +23,15 @@ pub type Lineup {
 }
   claim is_fair(@songs, announced, @times)
 
+  // Requests and updates name a song by its id, and an update uses 0 for the front of the queue.
+  claim @last_id >= 0 and has_own_ids(@songs, @last_id)
+
+  // No id is ever used again, even once its song has gone.
+  claim every method except [replan] {
+    @last_id >= old @last_id
+      and every song in @songs { (old @songs).has(song) or song.id > old @last_id }
+  }
+
   // No guest's time is ever wiped out.
   claim every method except [replan] {
     every guest: Seat { @times[guest] >= old @times[guest] }
@@ -30,6 +39,10 @@ pub type Lineup {
 
   // The song announced as next stays next, or begins to play, unless it's withdrawn.
   claim every method except [withdraw, replan] { keeps_next(old @songs, @songs) }
+
+spec fn has_own_ids(songs: [Song], last_id: SongId) -> Bool {
+  songs.all_distinct(song => song.id) and every song in songs { 1 <= song.id <= last_id }
+}
 
 spec fn keeps_next(before: [Song], after: [Song]) -> Bool {
   before.size < 2 or after.first_items(2) == before[..2] or after.first() == before[1]
@@ -168,6 +181,7 @@ fn Lineup.end_current_song(edit self, now: Int) {
 // claims about changes hold of this method's callers.
 fn Lineup.replan(edit self, songs: [Song], fixed: Size, times: Times) {
   require fixed <= announced
+  proved require has_own_ids(songs, @last_id)
   spec kept = min(fixed, songs.size)
   claim is_permutation(@songs, songs) and @songs[..kept] == songs[..kept] and @times == times
   claim is_fair(@songs, fixed, @times)
