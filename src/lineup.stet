@@ -37,11 +37,22 @@ pub type Lineup {
     every guest: Seat { @times[guest] >= old @times[guest] }
   }
 
+  // The song that's playing plays on. `withdraw` and `advance` each say when they end it.
+  claim every pub method except [withdraw, advance] { plays_on(old self, self) }
+
   // The song announced as next stays next, or begins to play, unless it's withdrawn.
   claim every method except [withdraw, replan] { keeps_next(old @songs, @songs) }
 
+  // A change that's refused changes nothing.
+  claim every method { succeeds or identical(self, old self) }
+
 spec fn has_own_ids(songs: [Song], last_id: SongId) -> Bool {
   songs.all_distinct(song => song.id) and every song in songs { 1 <= song.id <= last_id }
+}
+
+spec fn plays_on(before: Lineup, after: Lineup) -> Bool {
+  before.songs.is_empty()
+    or (after.songs.first() == before.songs[0] and after.started_at == before.started_at)
 }
 
 spec fn keeps_next(before: [Song], after: [Song]) -> Bool {
@@ -55,6 +66,9 @@ pub fn Lineup.ends_at(self) -> Int? { @started_at + (try @songs.first()).length 
 
 // When each song is expected to start.
 pub fn Lineup.start_times(self) -> List<Int> {
+  claim result.size == @songs.size
+  claim every at, start in result { start == @started_at + @songs[..at].sum(song => song.length) }
+
   var starts = List<Int>(), time = @started_at
   for song in @songs {
     starts.push(time)
@@ -68,9 +82,9 @@ pub fn Lineup.add(edit self, guest: Seat, name: Name, track: Track, now: Int) ->
   claim succeeds == (old @songs.count(song => song.guest == guest) < 50)
   claim if succeeds {
     is_permutation(@songs, old @songs + [Song(result, guest, name, track)])
-  } else {
-    @songs == old @songs
   }
+
+  claim if (old @songs).is_empty() { @started_at == now }
 
   if @songs.count(song => song.guest == guest) >= max_songs_per_guest {
     fail Refusal.too_many_songs
@@ -114,10 +128,11 @@ pub fn Lineup.vote(edit self, voter: Seat, id: SongId, is_for: Bool) {
 pub fn Lineup.withdraw(edit self, guest: Seat, id: SongId, now: Int) {
   spec found = old @songs.first_where(song => song.id == id)
   claim succeeds == (found?.guest == guest)
-  claim if succeeds and found is some(song) {
-    is_permutation(@songs + [song], old @songs)
+  claim if succeeds and found is some(song) { is_permutation(@songs + [song], old @songs) }
+  claim if succeeds and (old @songs)[0].id == id {
+    @started_at == now
   } else {
-    @songs == old @songs
+    plays_on(old self, self)
   }
 
   claim old @songs.get(1)?.id == id or keeps_next(old @songs, @songs)
@@ -159,8 +174,9 @@ pub fn Lineup.advance(edit self, now: Int) {
     is_permutation(@songs, (old @songs)[1..])
       and @times[song.guest] == old @times[song.guest] + song.length
       and is_fair(@songs, 1, @times)
+      and @started_at == now
   } else {
-    @songs == old @songs
+    identical(self, old self)
   }
 
   if @ends_at() is some(end) and end <= now { @end_current_song(now) }

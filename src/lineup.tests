@@ -31,6 +31,13 @@ test "a song plays for its length, and a late clock skips nothing" {
   expect lineup.times[ann] == 3 * minute
 }
 
+test "a song that's playing alone plays on when a guest who would win a tie adds one" {
+  var lineup = Lineup()
+  lineup.add_songs(bob, 1)
+  lineup.add_songs(ann, 1)
+  expect lineup.turns() == [bob, ann]
+}
+
 test "the next song stays next when someone with less time adds one" {
   var lineup = Lineup()
   lineup.add_songs(ann, 4)
