@@ -2,6 +2,7 @@
 // a reading of the party's clock, which never goes back.
 import ./fairness { is_fair, without_guest }
 import ./guests { Name, Seat, max_guests }
+import ./listening { heard }
 import ./order { Times }
 import ./refusal { Refusal }
 import ./songs { Song, SongId, Track }
@@ -17,8 +18,8 @@ pub type Lineup {
   pub readonly songs: List<Song> = [],
   pub readonly votes: Votes = Votes(),
   pub readonly started_at: Int = 0,  // when the first song began
-  times: Times = [0; max_guests],  // A song is counted when it ends.
-  level: Int = 0,  // the least time of any guest with a song, when there last was one
+  pub readonly times: Times = [0; max_guests],  // A song is counted when it ends.
+  pub readonly level: Int = 0,  // the least time of any guest with a song, when there last was one
   last_id: SongId = 0,
 }
   claim is_fair(@songs, announced, @times)
@@ -32,10 +33,23 @@ pub type Lineup {
       and every song in @songs { (old @songs).has(song) or song.id > old @last_id }
   }
 
+  // A guest is charged for just what was heard of their songs. `add` says how it treats a
+  // latecomer.
+  claim every pub method except [add] {
+    every guest: Seat {
+      @times[guest] == old @times[guest] + heard(old self, self, guest)
+    }
+  }
+
   // No guest's time is ever wiped out.
   claim every method except [replan] {
     every guest: Seat { @times[guest] >= old @times[guest] }
   }
+
+  // The level is the least time of any guest with a song, and a silence leaves it as it was.
+  claim every song in @songs { @level <= @times[song.guest] }
+  claim @songs.is_empty() or any song in @songs { @level == @times[song.guest] }
+  claim every method { not @songs.is_empty() or @level == old @level }
 
   // The song that's playing plays on. `withdraw` and `advance` each say when they end it.
   claim every pub method except [withdraw, advance] { plays_on(old self, self) }
@@ -85,6 +99,16 @@ pub fn Lineup.add(edit self, guest: Seat, name: Name, track: Track, now: Int) ->
   }
 
   claim if (old @songs).is_empty() { @started_at == now }
+
+  // Only a guest who had no songs can have their time raised, and only to the level.
+  claim every seat: Seat {
+    @times[seat]
+      == if seat == guest and not (old @songs).any(song => song.guest == guest) {
+        max(old @times[seat], old @level)
+      } else {
+        old @times[seat]
+      }
+  }
 
   if @songs.count(song => song.guest == guest) >= max_songs_per_guest {
     fail Refusal.too_many_songs
