@@ -3,6 +3,10 @@
 ## Open questions
 - **Is a latecomer owed the time that they missed?** We say no. Otherwise someone who came two hours
   late would have the speakers to themselves. They start level with whoever has had the least.
+- **Should a guest who queues one song at a time get an equal share?** Today they may not. If they
+  have nothing waiting when the next song is chosen, it goes to someone else and stays there. So with
+  short songs they get every other turn, and fall behind without limit. They can make that up later,
+  but so can a latecomer, who starts level with them and may then have the speakers for hours.
 - **May a guest jump their turn to keep an artist's songs apart?** We say no, since the spec says
   "never" of fairness and "where it can" of artists.
 - **May a vote shift other guests' start times?** We let it. If it brings a longer song forward, that

@@ -2,7 +2,7 @@
 // a reading of the party's clock, which never goes back.
 import ./fairness { is_fair, without_guest }
 import ./guests { Name, Seat, max_guests }
-import ./listening { heard }
+import ./listening { heard, is_fair_change }
 import ./order { Times }
 import ./refusal { Refusal }
 import ./songs { Song, SongId, Track }
@@ -40,6 +40,9 @@ pub type Lineup {
       @times[guest] == old @times[guest] + heard(old self, self, guest)
     }
   }
+
+  // The fairness of a whole party follows from this, as src/listening.stet proves.
+  claim every method except [replan] { is_fair_change(old self, self) }
 
   // No guest's time is ever wiped out.
   claim every method except [replan] {
@@ -170,6 +173,8 @@ pub fn Lineup.withdraw(edit self, guest: Seat, id: SongId, now: Int) {
 
   @votes.forget_song(id)
   @replan(@songs[..at] + @songs[at + 1..], min(at, announced), @times)
+  prove if at == 1 { is_fair_change(old self, self) } by { listening.next_is_within_lead(self) }
+  prove if at > 1 { @songs.first_items(2) == (old @songs).first_items(2) }
 }
 
 // Removes a guest's votes, and those of their songs that haven't been announced.
@@ -215,6 +220,7 @@ fn Lineup.end_current_song(edit self, now: Int) {
   @votes.forget_song(song.id)
   @started_at = now
   @replan(copy @songs[1..], 1, times)
+  proof listening.next_is_within_lead(self)
 }
 
 // Replaces the songs and the times, and reorders all but the first `fixed` songs. The lineup's

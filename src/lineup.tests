@@ -72,6 +72,32 @@ test "a silence doesn't let a latecomer save up time" {
   expect lineup.turns() == [bob, bob, ann, ann, bob, bob]
 }
 
+test "the two announced songs can put a guest forty minutes ahead, and no more" {
+  var lineup = Lineup()
+  lineup.add_songs(ann, 50, minutes: 20)
+  lineup.add_songs(bob, 50, minutes: 1)
+  lineup.play(2)
+  expect lineup.times[ann] - lineup.times[bob] == 40 * minute
+  expect lineup.turns()[..40].all(guest => guest == bob)
+}
+
+// This is where the rule about waiting guests stops. NOTES.md asks whether it should.
+test "a guest who adds each song only as their last one plays falls behind without limit" {
+  var lineup = Lineup()
+  lineup.add_songs(bob, 1, minutes: 1)
+  lineup.add_songs(ann, 10, minutes: 20)
+  for _ in 0..6 {
+    lineup.add_songs(bob, 1, minutes: 1)
+    lineup.play(2)
+  }
+
+  expect lineup.times[ann] == 120 * minute and lineup.times[bob] == 6 * minute
+
+  // A latecomer starts level with him, and so plays for over two hours while Ann waits.
+  lineup.add_songs(cat, 7, minutes: 20)
+  expect lineup.turns()[..9] == [bob, ann, cat, cat, cat, cat, cat, cat, cat]
+}
+
 test "a guest who fills their quota takes no room from another" {
   var lineup = Lineup()
   lineup.add_songs(ann, max_songs_per_guest)

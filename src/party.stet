@@ -1,10 +1,12 @@
 // The guests and their queue, and who may do what to it. Nothing here waits or reads a clock.
 import ./guests { Name, PhoneId, Roster, Seat, Token }
 import ./lineup { Lineup }
+import ./listening { is_fair_change }
 import ./refusal { Refusal }
 import ./songs { SongId, Track }
 
 pub type Party { roster: Roster, pub readonly lineup: Lineup }
+  claim every method { is_fair_change(old @lineup, @lineup) }
 
 pub fn Party.new() -> Party { Party { roster: Roster(), lineup: Lineup() } }
 
