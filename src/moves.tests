@@ -1,16 +1,15 @@
 import random
 
-fn follow(before: [SongId], after: [SongId], steps: [Step]) -> List<SongId> {
+fn follow(before: [SongId], steps: [Step]) -> List<SongId> {
   var ids = copy before
   for step in steps {
-    if step is :drop(id) { _ = ids.remove(ids.find(id) else panic("it isn't there")) }
-    if step is :move(at) {
-      _ = ids.remove(ids.find(after[at]) else panic("it isn't there"))
+    if step is :drop(id) | :move(id, _) {
+      _ = ids.remove(ids.find(id) else panic("it isn't there"))
     }
 
-    if step is :add(at) | :move(at) {
-      place = if at == 0 { 0 } else { (ids.find(after[at - 1]) else panic("it isn't there")) + 1 }
-      ids.insert(place, after[at])
+    if step is :add(id, behind, _) | :move(id, behind) {
+      place = if behind == 0 { 0 } else { (ids.find(behind) else panic("it isn't there")) + 1 }
+      ids.insert(place, id)
     }
   }
 
@@ -32,18 +31,18 @@ fn fewest_steps(before: [SongId], after: [SongId]) -> Int {
 
 fn check(before: [SongId], after: [SongId]) {
   steps = between(before, after)
-  expect follow(before, after, steps) == after
+  expect follow(before, steps) == after
   expect steps.size == fewest_steps(before, after)
 }
 
 expect between([1, 2, 3], [1, 2, 3]).is_empty()
-expect between([1, 2, 3, 4], [2, 3, 4, 1]) == [:move(3)]
-expect between([1, 2, 3], [2, 5, 3]) == [:drop(1), :add(1)]
+expect between([1, 2, 3, 4], [2, 3, 4, 1]) == [:move(1, 4)]
+expect between([1, 2, 3], [2, 5, 3]) == [:drop(1), :add(5, 2, 1)]
 
 test "five songs become any other five or fewer in the fewest steps" {
   for choices in 0..7 * 7 * 7 * 7 * 7 {
     var after = List<SongId>()
-    for digit in 0..5 { after.push_unique(choices / 7.pow(digit) % 7) }
+    for digit in 0..5 { after.push_unique(choices / 7.pow(digit) % 7 + 1) }
     check([1, 2, 3, 4, 5], after)
   }
 }

@@ -23,9 +23,12 @@ fn id_before(lineup: Lineup, at: Size) -> SongId {
 
 pub const clear = "clear\n"
 
+fn add_line(id: SongId, behind: SongId, details: Str) -> Text { "add {id} {behind} {details}\n" }
+
+// A line of the whole queue, which follows `clear`.
 pub fn added(lineup: Lineup, at: Size) -> Text {
   song = lineup.songs[at]
-  "add {song.id} {id_before(lineup, at)} {describe(lineup, song)}\n"
+  add_line(song.id, id_before(lineup, at), describe(lineup, song))
 }
 
 // Ends an update. A phone works out every start time from the first song's.
@@ -37,8 +40,8 @@ pub fn update(before: Lineup, after: Lineup, version: Int) -> Text? {
   for step in moves.between(before.songs.map(song => song.id), after.songs.map(song => song.id)) {
     text.add(match step {
       :drop(id) => "drop {id}\n"
-      :add(at) => added(after, at)
-      :move(at) => "move {after.songs[at].id} {id_before(after, at)}\n"
+      :add(id, behind, at) => add_line(id, behind, describe(after, after.songs[at]))
+      :move(id, behind) => "move {id} {behind}\n"
     })
   }
 
