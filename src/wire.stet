@@ -1,6 +1,6 @@
 // Writes the lines that describe the queue to a phone.
 import ./lineup { Lineup }
-import ./moves
+import ./moves { Step }
 import ./songs { Song, SongId }
 
 // The free text comes last, and an artist can't contain the bar.
@@ -34,22 +34,65 @@ pub fn added(lineup: Lineup, at: Size) -> Text {
 // Ends an update. A phone works out every start time from the first song's.
 pub fn end(lineup: Lineup, version: Int) -> Text { "end {version} {lineup.started_at}\n" }
 
-// Returns what turns a copy of `before` into a copy of `after`, or none if they look the same.
-pub fn update(before: Lineup, after: Lineup, version: Int) -> Text? {
-  var text = ""
-  for step in moves.between(before.songs.map(song => song.id), after.songs.map(song => song.id)) {
-    text.add(match step {
-      :drop(id) => "drop {id}\n"
-      :add(id, behind, at) => add_line(id, behind, describe(after, after.songs[at]))
-      :move(id, behind) => "move {id} {behind}\n"
-    })
-  }
+fn ids(lineup: Lineup) -> List<SongId> {
+  claim result.size == lineup.songs.size and every at, id in result { id == lineup.songs[at].id }
 
-  for song in after.songs {
+  lineup.songs.map(song => song.id)
+}
+
+fn step_line(after: Lineup, step: Step) -> Text {
+  claim not result.is_empty()
+
+  match step {
+    :drop(id) => "drop {id}\n"
+    :add(id, behind, at) => add_line(id, behind, describe(after, after.songs[at]))
+    :move(id, behind) => "move {id} {behind}\n"
+  }
+}
+
+fn step_lines(after: Lineup, steps: [Step]) -> Text {
+  claim result.bytes == steps.flat_map(step => step_line(after, step).bytes)
+  claim result.size >= steps.size
+
+  var text = ""
+  for step in steps { text.add(step_line(after, step)) }
+
+  text
+}
+
+spec fn same_votes(before: Lineup, after: Lineup, songs: [Song]) -> Bool {
+  every song in songs { before.votes.count(song.id) == after.votes.count(song.id) }
+}
+
+fn vote_lines(before: Lineup, after: Lineup) -> Text {
+  claim result.is_empty() == same_votes(before, after, after.songs)
+
+  var text = ""
+  for at, song in after.songs {
+    invariant text.is_empty() == same_votes(before, after, after.songs[..at])
+
     votes = after.votes.count(song.id)
     if votes != before.votes.count(song.id) { text.add("votes {song.id} {votes}\n") }
   }
 
+  text
+}
+
+// Returns what turns a copy of `before` into a copy of `after`, or none if they look the same.
+pub fn update(before: Lineup, after: Lineup, version: Int) -> Text? {
+  // It begins with the lines for the steps that lead to the new order.
+  claim if result is some(text) {
+    text.starts_with(step_lines(after, moves.between(ids(before), ids(after))))
+  }
+
+  // No change that a phone would show goes unsent.
+  claim if result is none {
+    ids(before) == ids(after)
+      and before.started_at == after.started_at
+      and same_votes(before, after, after.songs)
+  }
+
+  text = step_lines(after, moves.between(ids(before), ids(after))) + vote_lines(before, after)
   if text.is_empty() and after.started_at == before.started_at { return none }
   text + end(after, version)
 }
