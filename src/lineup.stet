@@ -60,6 +60,11 @@ pub type Lineup {
   // The song announced as next stays next, or begins to play, unless it's withdrawn.
   claim every method except [withdraw, replan] { keeps_next(old @songs, @songs) }
 
+  // A song keeps its votes for as long as it's in the queue, unless a voter changes their own.
+  claim every pub method except [vote, leave] {
+    every voter: Seat { keeps_votes(old self, self, voter) }
+  }
+
   // A change that's refused changes nothing.
   claim every method { succeeds or identical(self, old self) }
 
@@ -70,6 +75,12 @@ spec fn has_own_ids(songs: [Song], last_id: SongId) -> Bool {
 spec fn plays_on(before: Lineup, after: Lineup) -> Bool {
   before.songs.is_empty()
     or (after.songs.first() == before.songs[0] and after.started_at == before.started_at)
+}
+
+pub spec fn keeps_votes(before: Lineup, after: Lineup, voter: Seat) -> Bool {
+  every song in after.songs {
+    after.votes.has(song.id, voter) == before.votes.has(song.id, voter)
+  }
 }
 
 spec fn keeps_next(before: [Song], after: [Song]) -> Bool {
@@ -138,6 +149,12 @@ pub fn Lineup.vote(edit self, voter: Seat, id: SongId, is_for: Bool) {
     and @times == old @times
     and @started_at == old @started_at
 
+  claim if succeeds { @votes.has(id, voter) == is_for }
+  claim every seat: Seat { seat == voter or keeps_votes(old self, self, seat) }
+  claim every song in @songs {
+    song.id == id or @votes.has(song.id, voter) == (old @votes).has(song.id, voter)
+  }
+
   // Only the songs of the guest who added this one can move.
   claim if old @songs.first_where(song => song.id == id) is some(voted) {
     without_guest(@songs, voted.guest) == without_guest(old @songs, voted.guest)
@@ -181,14 +198,30 @@ pub fn Lineup.withdraw(edit self, guest: Seat, id: SongId, now: Int) {
 pub fn Lineup.leave(edit self, guest: Seat) {
   spec kept = min(2, old @songs.size)
   claim is_permutation(@songs, (old @songs)[..kept] + without_guest((old @songs)[kept..], guest))
+  claim every id: SongId { not @votes.has(id, guest) }
+  claim every seat: Seat { seat == guest or keeps_votes(old self, self, seat) }
 
   fixed = min(announced, @songs.size)
   for song in @songs[fixed..] {
+    invariant every at, it in @songs {
+      every seat: Seat {
+        (at >= fixed and it.guest == guest)
+          or @votes.has(it.id, seat) == (old @votes).has(it.id, seat)
+      }
+    }
+
     if song.guest == guest { @votes.forget_song(song.id) }
   }
 
   @votes.forget_voter(guest)
-  @replan(@songs[..fixed] + @songs[fixed..].filter(song => song.guest != guest), fixed, @times)
+  staying = @songs[..fixed] + @songs[fixed..].filter(song => song.guest != guest)
+  prove every song in staying {
+    every seat: Seat {
+      seat == guest or @votes.has(song.id, seat) == (old @votes).has(song.id, seat)
+    }
+  }
+
+  @replan(staying, fixed, @times)
 }
 
 // Picks one of these seats for a newcomer. A seat keeps its time, so that even a new name doesn't
