@@ -34,6 +34,69 @@ fn Guest.has_token(self, given: Str) -> Bool {
 
 pub type Roster { guests: List<Guest> = [], phones: Map<PhoneId, Seat> = Map() }
   where guests.size <= max_guests
+  // No name has two seats, so a guest can't come back to a fresh one.
+  claim @guests.all_distinct(guest => guest.name_key)
+
+  // A phone only speaks for a guest who is here, and who isn't then counted as absent.
+  claim every _, seat in @phones {
+    @guests.get(seat) is some(guest) and guest.token is not none and guest.away_since is none
+  }
+
+  // A change that's refused changes nothing.
+  claim every method { succeeds or identical(self, old self) }
+
+  // A seat only changes hands when someone joins, and a token only ends when its guest leaves.
+  claim every method except [join] {
+    every seat: Seat { @holder(seat) == (old self).holder(seat) }
+  }
+
+  claim every method except [join, leave] {
+    every seat: Seat { @token_of(seat) == (old self).token_of(seat) }
+  }
+
+  // Only a dropped connection starts an absence.
+  claim every method except [disconnect] {
+    every seat: Seat {
+      @away_since(seat) is none or @away_since(seat) == (old self).away_since(seat)
+    }
+  }
+
+// The key of the name that has this seat, or that had it last.
+pub spec fn Roster.holder(self, seat: Seat) -> Text? { @guests.get(seat)?.name_key }
+
+// This is none unless the seat's guest is here.
+pub spec fn Roster.token_of(self, seat: Seat) -> Token? { (try @guests.get(seat)).token }
+
+// When the last of a guest's phones dropped its connection.
+pub spec fn Roster.away_since(self, seat: Seat) -> Int? { (try @guests.get(seat)).away_since }
+
+pub spec fn keeps_other_phones(before: Roster, after: Roster, phone: PhoneId) -> Bool {
+  every other: PhoneId {
+    other == phone or after.seat_of(other) == before.seat_of(other)
+  }
+}
+
+// Whether this phone was given a seat for this name and token, and nobody else lost anything.
+pub spec fn has_joined(
+  before: Roster,
+  after: Roster,
+  phone: PhoneId,
+  key: Text,
+  token: Token,
+) -> Bool {
+  seat = after.seat_of(phone) else return false
+  before.seat_of(phone) is none
+    and keeps_other_phones(before, after, phone)
+    and before.token_of(seat) is none
+    and after.token_of(seat) == token
+    and after.holder(seat) == key
+    and every other: Seat {
+      other == seat
+        or (before.holder(other) != key
+          and after.holder(other) == before.holder(other)
+          and after.token_of(other) == before.token_of(other))
+    }
+}
 
 pub fn Roster.new() -> Roster { Roster {} }
 
@@ -54,6 +117,24 @@ pub fn Roster.vacated(self) -> List<Seat> {
 
 // Seats a guest. `spare` is one of the vacated seats, to use if there's no other.
 pub fn Roster.join(edit self, phone: PhoneId, name: Name, token: Token, spare: Seat? = none) {
+  spec key = unicode.name_key(name)
+  claim if succeeds { has_joined(old self, self, phone, key, token) }
+  claim if succeeds and @seat_of(phone) is some(seat) { @name_of(seat) == name }
+
+  // Another name's seat is only taken when every seat has been used.
+  claim every seat: Seat {
+    (old self).holder(seat) is none
+      or @holder(seat) == (old self).holder(seat)
+      or (seat == spare and every it: Seat { (old self).holder(it) is not none })
+  }
+
+  // A guest who has left can come back for as long as their seat is kept.
+  claim every seat: Seat {
+    if (old self).holder(seat) == key and (old self).seat_of(phone) is none {
+      succeeds == ((old self).token_of(seat) is none)
+    }
+  }
+
   if @phones.has(phone) { fail Refusal.already_joined }
   guest = Guest { name, name_key: unicode.name_key(name), token }
 
@@ -72,6 +153,14 @@ pub fn Roster.join(edit self, phone: PhoneId, name: Name, token: Token, spare: S
 
 // Lets a phone speak for the guest who has this token, and returns their name.
 pub fn Roster.resume(edit self, phone: PhoneId, token: Str) -> Name {
+  claim succeeds
+    == ((old self).seat_of(phone) is none and any seat: Seat { (old self).token_of(seat) == token })
+  claim if succeeds {
+    @seat_of(phone) is some(seat) and @token_of(seat) == token and result == @name_of(seat)
+  }
+
+  claim keeps_other_phones(old self, self, phone)
+
   if @phones.has(phone) { fail Refusal.already_joined }
   seat = @guests.find_where(guest => guest.has_token(token)) else fail Refusal.bad_token
   @phones[phone] = seat
@@ -80,18 +169,35 @@ pub fn Roster.resume(edit self, phone: PhoneId, token: Str) -> Name {
 }
 
 pub fn Roster.disconnect(edit self, phone: PhoneId, now: Int) {
+  claim @seat_of(phone) is none and keeps_other_phones(old self, self, phone)
+  claim every seat: Seat {
+    @away_since(seat) == (old self).away_since(seat)
+      or ((old self).seat_of(phone) == seat and @away_since(seat) == now)
+  }
+
   seat = @phones.swap_remove(phone) else return
   if not @phones.any((_, held) => held == seat) { @guests[seat].away_since = now }
 }
 
 // Returns when the next absent guest will count as having left, and their seat.
 pub fn Roster.next_departure(self) -> (Int, Seat)? {
+  claim if result is some((time, seat)) { @away_since(seat) == time - 60 * 60 * 1_000 }
+
   since = try @guests.filter_map(guest => guest.away_since).min()
   (since + max_absence, try @guests.find_where(guest => guest.away_since == since))
 }
 
 // None of the guest's phones speaks for the seat after this, since it may go to someone else.
 pub fn Roster.leave(edit self, seat: Seat) {
+  claim every it: Seat {
+    @token_of(it) == if it == seat { none } else { (old self).token_of(it) }
+  }
+
+  claim every phone: PhoneId {
+    spec had = (old self).seat_of(phone)
+    @seat_of(phone) == if had == seat { none } else { had }
+  }
+
   @guests[seat].token = none
   @guests[seat].away_since = none
   @phones.retain((_, held) => held != seat)
