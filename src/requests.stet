@@ -4,29 +4,28 @@ import ./guests { Name, Token }
 import ./refusal { Refusal }
 import ./songs { Label, Length, SongId, Track }
 
-pub type Request =
+pub type Request = change(Change) | watch | list | time
+
+pub type Change =
   | join(Name)
   | resume(Token)
   | leave
   | add(Track)
   | withdraw(SongId)
   | vote(id: SongId, is_for: Bool)
-  | watch
-  | list
-  | time
 
 pub fn parse(line: [u8]) -> Request {
   text = line.utf8() else fail Refusal.unknown_command
   (command, rest) = text.trim().cut(' ')
   arguments = (rest else "").trim()
   match command {
-    "join" => :join(Name.of(arguments) else fail Refusal.bad_name)
-    "resume" => :resume(arguments)
-    "leave" => without_arguments(:leave, arguments)
-    "add" => :add(parse_track(arguments))
-    "withdraw" => :withdraw(parse_id(arguments))
-    "vote" => :vote(parse_id(arguments), true)
-    "unvote" => :vote(parse_id(arguments), false)
+    "join" => :change(:join(Name.of(arguments) else fail Refusal.bad_name))
+    "resume" => :change(:resume(arguments))
+    "leave" => without_arguments(:change(:leave), arguments)
+    "add" => :change(:add(parse_track(arguments)))
+    "withdraw" => :change(:withdraw(parse_id(arguments)))
+    "vote" => :change(:vote(parse_id(arguments), true))
+    "unvote" => :change(:vote(parse_id(arguments), false))
     "watch" => without_arguments(:watch, arguments)
     "list" => without_arguments(:list, arguments)
     "time" => without_arguments(:time, arguments)

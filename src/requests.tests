@@ -1,4 +1,4 @@
-expect parse(" join  Zoë ") == :join("Zoë")
+expect parse(" join  Zoë ") == :change(:join("Zoë"))
 expect parse("dance") fails :unknown_command
 expect parse([0xff]) fails :unknown_command
 
@@ -7,17 +7,17 @@ test "a name is one word that's safe to show" {
   expect parse("join {name}") fails :bad_name
 }
 
-expect parse("unvote 7") == :vote(7, false)
+expect parse("unvote 7") == :change(:vote(7, false))
 expect parse("vote") fails :bad_arguments
 expect parse("list all") fails :bad_arguments
 
 expect parse("add 215 Sigur Rós|  Hoppípolla | live ")
-  == :add(Track { artist: "Sigur Rós", title: "Hoppípolla | live", length: 215_000 })
+  == :change(:add(Track { artist: "Sigur Rós", title: "Hoppípolla | live", length: 215_000 }))
 
 expect parse("add 215 Waterloo") fails :bad_arguments
 expect parse("add 215 | Waterloo") fails :bad_artist
-expect parse("add 1 a | b") is :add(Track { length: 1_000, .. })
-expect parse("add 1200 a | b") is :add(Track { length: 1_200_000, .. })
+expect parse("add 1 a | b") is :change(:add(Track { length: 1_000, .. }))
+expect parse("add 1200 a | b") is :change(:add(Track { length: 1_200_000, .. }))
 
 test "a length is from a second to twenty minutes" {
   seconds = each("0", "-5", "1201", "3:35", "9223372036854775807", "99999999999999999999")

@@ -74,24 +74,9 @@ fn Phone.idle_timeout(self) -> Duration {
 // Returns the line that ends the reply.
 fn Phone.run(edit self, edit connection: listener.Connection, request: Request) -> Text {
   match request {
-    :join(name) => {
-      token = codec.hex(Random.bytes(16))
-      state.change((party, _) => party.join(@id, name, token))
-      "ok {token}"
-    }
-    :resume(token) => "ok {state.change((party, _) => party.resume(@id, token))}"
-    :leave => {
-      state.change((party, _) => party.leave(@id))
-      "ok"
-    }
-    :add(track) => "ok {state.change((party, now) => party.add(@id, track, now))}"
-    :withdraw(song) => {
-      state.change((party, now) => party.withdraw(@id, song, now))
-      "ok"
-    }
-    :vote(song, is_for) => {
-      state.change((party, _) => party.vote(@id, song, is_for))
-      "ok"
+    :change(change) => {
+      new_token = codec.hex(Random.bytes(16))
+      state.change((party, now) => party.carry_out(@id, change, new_token, now))
     }
     :watch => {
       @seen = send_news(edit connection, none)
