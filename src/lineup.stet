@@ -173,6 +173,10 @@ pub fn Lineup.withdraw(edit self, guest: Seat, id: SongId, now: Int) {
   spec found = old @songs.first_where(song => song.id == id)
   claim succeeds == (found?.guest == guest)
   claim if succeeds and found is some(song) { is_permutation(@songs + [song], old @songs) }
+  claim if succeeds {
+    every song in @songs { song.id != id }
+  }
+
   claim if succeeds and (old @songs)[0].id == id {
     @started_at == now
   } else {

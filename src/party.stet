@@ -1,13 +1,49 @@
 // The guests and their queue, and who may do what to it. Nothing here waits or reads a clock.
-import ./guests { Name, PhoneId, Roster, Seat, Token }
-import ./lineup { Lineup }
+import unicode
+import ./guests { Name, PhoneId, Roster, Seat, Token, has_joined }
+import ./lineup { Lineup, keeps_votes }
 import ./listening { is_fair_change }
 import ./refusal { Refusal }
 import ./requests { Change }
-import ./songs { SongId, Track }
+import ./songs { Song, SongId, Track }
 
 pub type Party { roster: Roster, pub readonly lineup: Lineup }
   claim every method { is_fair_change(old @lineup, @lineup) }
+
+  // A request that's refused changes nothing.
+  claim every method { succeeds or identical(self, old self) }
+
+  // A guest's time, and their songs, stay under their name. A seat only goes to another name once
+  // its guest has left, it has no songs, and there's no seat that hasn't been used.
+  claim every method {
+    every seat: Seat {
+      (old @roster).holder(seat) is none
+        or @roster.holder(seat) == (old @roster).holder(seat)
+        or (old self).is_spare(seat)
+    }
+  }
+
+spec fn Party.is_spare(self, seat: Seat) -> Bool {
+  @roster.token_of(seat) is none
+    and not @lineup.songs.any(song => song.guest == seat)
+    and every other: Seat { @roster.holder(other) is not none }
+}
+
+// Whether a guest still has just the songs, the time and the votes that they had.
+spec fn keeps_share(before: Lineup, after: Lineup, guest: Seat) -> Bool {
+  after.times[guest] == before.times[guest]
+    and keeps_votes(before, after, guest)
+    and every song in before.songs { song.guest != guest or after.songs.has(song) }
+    and every song in after.songs { song.guest != guest or before.songs.has(song) }
+}
+
+// Whether a guest who was here still is, with the same token and on the same phones.
+spec fn stays(before: Roster, after: Roster, guest: Seat) -> Bool {
+  before.token_of(guest) is none
+    or (after.token_of(guest) == before.token_of(guest) and every phone: PhoneId {
+      before.seat_of(phone) != guest or after.seat_of(phone) == guest
+    })
+}
 
 pub fn Party.new() -> Party { Party { roster: Roster(), lineup: Lineup() } }
 
@@ -25,6 +61,90 @@ pub fn Party.carry_out(
   new_token: Token,
   now: Int,
 ) -> Text {
+  spec roster = old @roster
+  spec lineup = old @lineup
+  spec own_seat = roster.seat_of(phone)
+
+  // A request touches nobody but the guest that its phone speaks for.
+  claim every other: Seat {
+    other == own_seat or (keeps_share(lineup, @lineup, other) and stays(roster, @roster, other))
+  }
+
+  // Nor does it lose one of their own songs, unless they withdraw it or leave before it's
+  // announced.
+  claim every at, song in lineup.songs {
+    @lineup.songs.has(song) or change == :withdraw(song.id) or (change is :leave and at >= 2)
+  }
+
+  // Whoever joins gets the seat that their name has had, if it's been kept, and its time.
+  claim if change is :join(name) {
+    identical(@lineup, lineup)
+      and if succeeds {
+        has_joined(roster, @roster, phone, unicode.name_key(name), new_token)
+          and result == "ok {new_token}"
+      }
+  }
+
+  claim if change is :join(name) and own_seat is none {
+    every seat: Seat {
+      if roster.holder(seat) == unicode.name_key(name) {
+        succeeds == (roster.token_of(seat) is none)
+      }
+    }
+  }
+
+  // The only other way to speak for a guest is to give their token.
+  claim if change is :resume(token) {
+    identical(@lineup, lineup)
+      and succeeds == (own_seat is none and any seat: Seat { roster.token_of(seat) == token })
+      and if succeeds {
+        @roster.seat_of(phone) is some(seat)
+          and roster.token_of(seat) == token
+          and result == "ok {@roster.name_of(seat)}"
+      }
+  }
+
+  claim every it: PhoneId {
+    @roster.seat_of(it) is none
+      or @roster.seat_of(it) == roster.seat_of(it)
+      or (it == phone and change is :join(_) | :resume(_))
+  }
+
+  // The other requests are accepted from a guest whenever they should be, and act in their name.
+  claim if change is :add(track) {
+    succeeds == (own_seat is some(seat) and lineup.songs.count(song => song.guest == seat) < 50)
+      and if succeeds and own_seat is some(seat) {
+        any song in @lineup.songs {
+          not lineup.songs.has(song)
+            and song == Song(song.id, seat, roster.name_of(seat), track)
+            and result == "ok {song.id}"
+        }
+      }
+  }
+
+  claim if change is :withdraw(id) {
+    succeeds == lineup.songs.any(song => song.id == id and song.guest == own_seat)
+      and if succeeds {
+        not @lineup.songs.any(song => song.id == id) and result == "ok"
+      }
+  }
+
+  claim if change is :vote(id, is_for) {
+    succeeds == (own_seat is not none and lineup.songs.any(song => song.id == id))
+      and if succeeds and own_seat is some(seat) {
+        @lineup.votes.has(id, seat) == is_for and result == "ok"
+      }
+  }
+
+  claim if change is :leave {
+    succeeds == (own_seat is not none)
+      and if succeeds and own_seat is some(seat) {
+        @roster.token_of(seat) is none
+          and @lineup.times[seat] == lineup.times[seat]
+          and result == "ok"
+      }
+  }
+
   match change {
     :join(name) => {
       @join(phone, name, new_token)
@@ -44,7 +164,11 @@ fn Party.join(edit self, phone: PhoneId, name: Name, token: Token) {
   @roster.join(phone, name, token, @lineup.best_spare(@roster.vacated()))
 }
 
-pub fn Party.disconnect(edit self, phone: PhoneId, now: Int) { @roster.disconnect(phone, now) }
+pub fn Party.disconnect(edit self, phone: PhoneId, now: Int) {
+  claim identical(@lineup, old @lineup)
+
+  @roster.disconnect(phone, now)
+}
 
 fn Party.leave(edit self, phone: PhoneId) { @vacate(@seat_of(phone)) }
 
@@ -68,6 +192,18 @@ fn Party.withdraw(edit self, phone: PhoneId, id: SongId, now: Int) {
 
 // Does one thing that has come due, if there is any.
 pub fn Party.advance(edit self, now: Int) {
+  // Time only takes something from a guest whose song is over, or who has been gone for an hour.
+  claim every guest: Seat {
+    spec has_gone =
+      (old @roster).away_since(guest) is some(since) and now >= since + 60 * 60 * 1_000
+    spec is_over = (old @lineup).songs.first() is some(song)
+      and song.guest == guest
+      and now >= old @lineup.started_at + song.length
+    has_gone
+      or (stays(old @roster, @roster, guest)
+        and (is_over or keeps_share(old @lineup, @lineup, guest)))
+  }
+
   if @roster.next_departure() is some((time, guest)) and time <= now { return @vacate(guest) }
   @lineup.advance(now)
 }

@@ -6,6 +6,7 @@ import rate_limit { Bucket, BucketLimit }
 import tasks
 import server/listener
 import ./guests { PhoneId }
+import ./party { Party }
 import ./refusal { Refusal }
 import ./requests { Request }
 import ./state
@@ -73,6 +74,11 @@ fn Phone.idle_timeout(self) -> Duration {
 
 // Returns the line that ends the reply.
 fn Phone.run(edit self, edit connection: listener.Connection, request: Request) -> Text {
+  // A request is carried out as it was sent, for this connection and no other.
+  claim before Party.carry_out(_, phone, change, _, _) {
+    phone == old @id and request == :change(change)
+  }
+
   match request {
     :change(change) => {
       new_token = codec.hex(Random.bytes(16))
