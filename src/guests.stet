@@ -70,6 +70,32 @@ pub spec fn Roster.token_of(self, seat: Seat) -> Token? { (try @guests.get(seat)
 // When the last of a guest's phones dropped its connection.
 pub spec fn Roster.away_since(self, seat: Seat) -> Int? { (try @guests.get(seat)).away_since }
 
+// Whether two rosters are the same, apart from what their tokens are.
+pub spec fn differ_only_in_tokens(one: Roster, other: Roster) -> Bool {
+  every phone: PhoneId { one.seat_of(phone) == other.seat_of(phone) }
+    and one.guests.size == other.guests.size
+    and every seat, guest in one.guests {
+      guest == Guest { ..other.guests[seat], token: guest.token }
+        and (guest.token is none) == (other.guests[seat].token is none)
+    }
+}
+
+pub proof fn tokens_decide_nothing(one: Roster, other: Roster) {
+  require differ_only_in_tokens(one, other)
+
+  claim one.vacated() == other.vacated()
+  claim every key: Text {
+    one.guests.find_where(guest => guest.name_key == key)
+      == other.guests.find_where(guest => guest.name_key == key)
+  }
+
+  filter_same(
+    range_list(0, one.guests.size),
+    seat => one.guests.get(seat) is some(guest) and guest.token is none,
+    seat => other.guests.get(seat) is some(guest) and guest.token is none,
+  )
+}
+
 pub spec fn keeps_other_phones(before: Roster, after: Roster, phone: PhoneId) -> Bool {
   every other: PhoneId {
     other == phone or after.seat_of(other) == before.seat_of(other)
@@ -107,6 +133,9 @@ pub fn Roster.name_of(self, seat: Seat) -> Name { @guests[seat].name }
 
 // The seats of the guests who have left.
 pub fn Roster.vacated(self) -> List<Seat> {
+  claim result == range_list(0, @guests.size)
+    .filter(seat => @guests.get(seat) is some(guest) and guest.token is none)
+
   var seats = List<Seat>()
   for seat, guest in @guests {
     if guest.token is none { seats.push(seat) }

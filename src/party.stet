@@ -7,6 +7,8 @@ import ./refusal { Refusal }
 import ./requests { Change }
 import ./songs { Song, SongId, Track }
 
+part secrecy
+
 pub type Party { roster: Roster, pub readonly lineup: Lineup }
   claim every method { is_fair_change(old @lineup, @lineup) }
 
