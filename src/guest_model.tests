@@ -1,0 +1,125 @@
+// A plain model of a whole party, which adds the guests and their requests to the model of the
+// queue. It's written from README.md and NOTES.md, and calls none of the server's code.
+import ./model { Model }
+
+const hour = 3_600_000
+
+pub type Ask =
+  | join(name: Text, new_token: Text)
+  | resume(Text)
+  | leave
+  | add(seconds: Int, artist: Text)
+  | withdraw(Int)
+  | vote(id: Int, is_for: Bool)
+
+pub fn Ask.line(self) -> Text {
+  match self {
+    :join(name, _) => "join {name}"
+    :resume(token) => "resume {token}"
+    :leave => "leave"
+    :add(seconds, artist) => "add {seconds} {artist} | t"
+    :withdraw(id) => "withdraw {id}"
+    :vote(id, is_for) => if is_for { "vote {id}" } else { "unvote {id}" }
+  }
+}
+
+// `last_seen` is when one of their phones last dropped its connection.
+pub data Person {
+  name: Text,
+  token: Text,
+  phones: List<Int>,
+  is_here: Bool = true,
+  last_seen: Int = 0,
+}
+
+pub data PartyModel { music: Model = Model {}, people: List<Person> = [] }
+
+fn PartyModel.guest_on(self, phone: Int) -> Int? {
+  @people.find_where(person => person.phones.has(phone))
+}
+
+pub fn PartyModel.reply(edit self, phone: Int, ask: Ask, now: Int) -> Text {
+  guest = @guest_on(phone) else {
+    return match ask {
+      :join(name, token) => @join(Person { name, token, phones: [phone] })
+      :resume(token) => @resume(phone, token)
+      else => "error not_joined"
+    }
+  }
+
+  match ask {
+    :join(_, _) | :resume(_) => return "error already_joined"
+    :leave => @leave(guest)
+    :add(seconds, artist) => {
+      if @music.queue.count(entry => entry.guest == guest) == 50 { return "error too_many_songs" }
+      @music.add(guest, @people[guest].name, seconds, artist, now)
+      return "ok {@music.last_id}"
+    }
+    :withdraw(id) => {
+      at = @music.queue.find_where(entry => entry.id == id) else return "error no_such_song"
+      if @music.queue[at].guest != guest { return "error not_yours" }
+      @music.remove(at, now)
+    }
+    :vote(id, is_for) => {
+      at = @music.queue.find_where(entry => entry.id == id) else return "error no_such_song"
+      @music.vote(guest, at, is_for)
+    }
+  }
+
+  "ok"
+}
+
+fn PartyModel.join(edit self, person: Person) -> Text {
+  if @people.find_where(it => it.name.equals_no_case_ascii(person.name)) is some(guest) {
+    if @people[guest].is_here { return "error name_taken" }
+    @people[guest] = person
+  } else if @people.size < 200 {
+    @people.push(person)
+  } else {
+    spare = List
+      .filled_by(200, guest => guest)
+      .filter(
+        guest => not @people[guest].is_here and not @music.queue.any(entry => entry.guest == guest)
+      )
+    guest = spare.min_by(it => @music.had[it]) else return "error party_full"
+    @people[guest] = person
+  }
+
+  "ok {person.token}"
+}
+
+fn PartyModel.resume(edit self, phone: Int, token: Str) -> Text {
+  guest = @people.find_where(it => it.is_here and it.token == token) else return "error bad_token"
+  @people[guest].phones.push(phone)
+  "ok {@people[guest].name}"
+}
+
+fn PartyModel.leave(edit self, guest: Int) {
+  @people[guest].is_here = false
+  @people[guest].phones.clear()
+  @music.leave(guest)
+}
+
+pub fn PartyModel.hang_up(edit self, phone: Int, now: Int) {
+  guest = @guest_on(phone) else return
+  @people[guest].phones.retain(it => it != phone)
+  @people[guest].last_seen = now
+}
+
+// Lets songs end and absent guests leave, in the order that they would.
+pub fn PartyModel.wait_until(edit self, time: Int) {
+  loop {
+    song_ends = @music.queue.first().map(entry => @music.started_at + entry.seconds * 1_000)
+    absent = List
+      .filled_by(@people.size, guest => guest)
+      .filter(guest => @people[guest].is_here and @people[guest].phones.is_empty())
+    if absent.min_by(guest => @people[guest].last_seen) is some(guest)
+        and @people[guest].last_seen + hour <= min(song_ends else time, time) {
+      @leave(guest)
+    } else if song_ends is some(end) and end <= time {
+      @music.remove(0, end)
+    } else {
+      return
+    }
+  }
+}

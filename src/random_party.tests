@@ -1,0 +1,102 @@
+// Plays out whole parties from the lines that phones send. After each step, the reply, the guests'
+// times and what a watching phone shows all have to be what the model expects.
+import random
+import ./guest_model { Ask, PartyModel }
+import ./guests { PhoneId }
+import ./mirror { Mirror }
+import ./party { Party }
+import ./refusal { Refusal }
+import ./requests
+import ./wire
+
+type Run {
+  rng: random.Rng,
+  party: Party = Party(),
+  model: PartyModel = PartyModel {},
+  watcher: Mirror = Mirror(),
+  now: Int = 0,
+  tokens: List<Text> = ["guess"],  // every one that a join was offered, so some have ended
+  replies: Set<Text> = Set(),      // the kinds that there have been
+}
+
+fn Run.send(edit self, phone: Int, ask: Ask) {
+  :change(change) = requests.parse(ask.line()) else panic("every line here asks for a change")
+  new_token = if ask is :join(_, token) { token } else { "unused" }
+  reply = @party.carry_out(PhoneId(phone), change, new_token, @now) catch Refusal(refusal) {
+    "error {refusal.name}"
+  }
+
+  expect reply == @model.reply(phone, ask, @now)
+  @replies.add(if reply.starts_with("ok") { "ok {ask.line().cut(' ').0}" } else { reply })
+}
+
+fn Run.wait(edit self, time: Int) {
+  @now += time
+  while @party.due_at() is some(due) and due <= @now { @party.advance(due) }
+  @model.wait_until(@now)
+}
+
+// There are few names, lengths and artists, so that clashes and ties are common. A phone usually
+// asks for something that it may do.
+fn Run.draw_ask(edit self, phone: Int) -> Ask {
+  is_signing_in = @party.has_phone(PhoneId(phone)) == (@rng.below(12) == 0)
+  id = @model.music.queue.get(@rng.below(@model.music.queue.size + 1))?.id else @rng.below(9)
+  match (is_signing_in, @rng.below(20)) {
+    (true, 0..=13) => {
+      token = "token{@tokens.size}"
+      @tokens.push(token)
+      :join(["ann", "Ann", "bob", "BOB", "cat", "dan", "eve"][@rng.below(7)], token)
+    }
+    (true, _) => :resume(@tokens[@rng.below(@tokens.size)])
+    (false, 0..=9) => :add([60, 60, 120, 181, 1_200][@rng.below(5)], ["A", "B", "C"][@rng.below(3)])
+    (false, 10..=14) => :vote(id, @rng.below(4) > 0)
+    (false, 15..=17) => :withdraw(id)
+    (false, _) => :leave
+  }
+}
+
+fn Run.take_step(edit self) {
+  phone = @rng.below(6)
+  match @rng.below(20) {
+    0..=2 => @wait([1, 20_000, 60_000, 60_000, 400_000, 1_800_000][@rng.below(6)])
+    3 => {
+      @party.disconnect(PhoneId(phone), @now)
+      @model.hang_up(phone, @now)
+    }
+    else => {
+      ask = @draw_ask(phone)
+      @send(phone, ask)
+    }
+  }
+}
+
+// The bystanders take up seats, and do nothing else. Returns the kinds of reply that were given.
+fn play_party(seed: u32, bystanders: Int) -> Set<Text> {
+  var run = Run { rng: random.new(seed) }
+  for i in 0..bystanders { run.send(100 + i, :join("bystander{i}", "secret{i}")) }
+  for version in 1..=200 {
+    before = run.party.lineup
+    run.take_step()
+    if wire.update(before, run.party.lineup, version) is some(text) { run.watcher.follow(text) }
+    expect run.watcher.screen() == run.model.music.screen()
+    expect run.party.lineup.times[..] == run.model.music.had
+  }
+
+  run.replies
+}
+
+test "a party goes as the model expects" (seed: u32) { _ = play_party(seed, bystanders: 0) }
+
+test "so does one where five names share the last three seats" (seed: u32) {
+  _ = play_party(seed, bystanders: 197)
+}
+
+test "the random parties have each request accepted, and refused for each common reason" {
+  var replies = Set<Text>()
+  for seed in 0..3 { replies.add_all(play_party(u32(seed), bystanders: 197)) }
+
+  accepted = "join resume leave add withdraw vote unvote"
+  refused = "name_taken party_full already_joined bad_token not_joined no_such_song not_yours"
+  for word in accepted.words() { expect replies.has("ok {word}") }
+  for word in refused.words() { expect replies.has("error {word}") }
+}
