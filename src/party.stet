@@ -167,7 +167,8 @@ fn Party.join(edit self, phone: PhoneId, name: Name, token: Token) {
 }
 
 pub fn Party.disconnect(edit self, phone: PhoneId, now: Int) {
-  claim identical(@lineup, old @lineup)
+  claim identical(@lineup, old @lineup) and @roster.seat_of(phone) is none
+  claim guests.keeps_other_phones(old @roster, @roster, phone)
 
   @roster.disconnect(phone, now)
 }
@@ -204,6 +205,14 @@ pub fn Party.advance(edit self, now: Int) {
     has_gone
       or (stays(old @roster, @roster, guest)
         and (is_over or keeps_share(old @lineup, @lineup, guest)))
+  }
+
+  // A song that's over ends, unless this call is taken up by a guest's departure.
+  claim if (old @lineup).songs.first() is some(song)
+      and now >= old @lineup.started_at + song.length {
+    not @lineup.songs.has(song) or any guest: Seat {
+      (old @roster).away_since(guest) is not none and @roster.token_of(guest) is none
+    }
   }
 
   if @roster.next_departure() is some((time, guest)) and time <= now { return @vacate(guest) }
