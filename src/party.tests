@@ -18,6 +18,8 @@ fn Party.add_songs(edit self, phone: PhoneId, titles: Str) {
   }
 }
 
+fn Party.finish_song(edit self) { @advance(@due_at() else panic("nothing is playing")) }
+
 fn Party.titles(self) -> Text {
   @lineup.songs.map(song => Text(song.credits.title)).join(" ")
 }
@@ -55,4 +57,26 @@ test "at a full party, a newcomer gets a vacated seat, but never another guest's
   party.leave(bob)
   party.join(PhoneId(3), "cat", "cat's token")
   expect party.withdraw(PhoneId(3), 1, 0) fails :not_yours
+}
+
+// This is where fairness stops, as README.md says. NOTES.md asks whether it should.
+test "a phone that takes a new name for each song can play on while everyone else waits" {
+  var party = Party()
+  for guest in 0..5 {
+    party.join(PhoneId(100 + guest), "guest{guest}", "token{guest}")
+    party.add_songs(PhoneId(100 + guest), "a b c d e f g h i j")
+  }
+
+  party.join(ann, "ann0", "token")
+  party.add_songs(ann, "mine")
+  while party.lineup.songs[1].credits.title != "mine" { party.finish_song() }
+  for name in 1..=30 {
+    party.leave(ann)
+    party.join(ann, "ann{name}", "token")
+    party.add_songs(ann, "mine")
+    party.finish_song()
+    expect party.titles().starts_with("mine mine")
+  }
+
+  expect party.lineup.songs.count(song => song.credits.title != "mine") >= 40
 }
