@@ -13,18 +13,25 @@
   guest's later turns come later, as fairness demands. The other songs keep their order.
 - **Does leaving withdraw the song announced as next?** We say no. Its guest can withdraw it first.
 - **What stops one person from joining under several names?** Nothing, as the spec has no accounts or
-  host. Each name gets a share and a seat, and anyone who can reach the port may join.
+  host. Each name gets a share and a seat, and anyone who can reach the port may join. Someone who
+  takes a new name for each song can keep everyone else waiting.
 - **Should a party outlive the server?** The spec doesn't ask for it, so a restart begins a new one.
 
 ## Rules that must always hold
 1. Nobody's song goes ahead of mine if they've had more time than I have, however many they add. The
    exception is one that was already announced as next.
 2. A vote reorders only the songs of the guest who added that song.
-3. The song announced as next plays next, unless its guest withdraws it.
+3. The song that's playing plays to its end, and the song announced as next plays next, unless its
+   guest withdraws it.
 4. Every phone lists the same songs in the same order, with the same start times.
 5. My song stays in the queue until it has played once, or I withdraw it or leave.
 6. An artist isn't played twice running if a guest whose turn it is has something else waiting.
    Rule 2 comes first, so a vote can list two together, but the next song is always chosen afresh.
+7. I'm charged for what was heard of my songs, and nothing that another guest does changes my time.
+8. While I have a song waiting, no other name is heard for more than forty minutes longer than mine,
+   apart from catching up with me.
+9. A request acts only for its own guest, and one that's refused changes nothing.
+10. Nobody is told another guest's token.
 
 ## Other rules
 - A song that's added to an empty queue starts at once, and each song ends at the length it was given.

@@ -34,6 +34,15 @@ the most votes, or their oldest in a tie.
 - Nobody saves up time while they have no songs in the queue. When they add one, they're counted as
   having had at least as much as the guest in the queue who has had the least.
 
+## Where fairness stops
+- **It holds between names, and not between people.** Each name gets a share, and nothing ties a name
+  to a person. A new name starts level with whoever has had the least, which may be the same person's
+  last name. So one phone that leaves and joins under a new name for each song can play song after
+  song while everyone else waits.
+- **It protects a guest only while they have a song waiting** behind the one that's playing. Someone
+  who adds each song just as their last one plays has none when the next is chosen, and can fall
+  behind without limit. A latecomer then starts level with them.
+
 ## The protocol
 Requests and replies are lines of UTF-8. Each request is answered in order, with `ok …` or
 `error REASON` (src/refusal.stet lists the reasons). Times are milliseconds on the server's clock,
@@ -71,21 +80,57 @@ There's room for 200 guests with 50 songs each, of 1 to 1,200 seconds. A name ma
 artist or a title 256, and a line 1,024.
 
 ## What's proved
-These are about the queue in src/lineup.stet, with each guest's time as it's counted there.
+A guest here means a name. The proofs are about calls that return, so they don't rule out a panic.
+
+**Sharing the time**
+- A guest is charged for just what was heard of their songs, even one that's cut short. Their time
+  changes in one other way, when they add a song while they have none, as described above.
 - Beyond the two announced songs, no song is due to start while a guest who will have had less time
   has one waiting. Each new next song is chosen by the same rule.
 - However many songs a guest adds, those beyond the announced two never take them more than twenty
   minutes ahead of someone who is waiting.
-- A vote leaves the other guests' songs in the same order, and changes nobody's time.
-- The next song stays next until it begins to play, unless it's withdrawn.
-- Adding, voting, withdrawing, leaving and the end of a song add or remove just the songs that they
-  should. A song can be withdrawn by the guest who added it, and by no other.
-- A song that plays to its end adds its length to its guest's time, and no guest's time goes down.
+- Over any stretch of a party in which I always have a song waiting, whatever anyone does, no guest
+  is heard for more than forty minutes longer than I am, plus any lead that I had over them at its
+  start. Forty minutes is two announced songs. What's heard is measured by the queue's start times,
+  a song at a time, and not at the speakers.
 
-The rest is only tested. That includes the time that's counted for a latecomer or for a song that's
-cut short, ranking by votes, keeping artists apart, start times, which guest a connection speaks for,
-and that every copy lists the same order after the fewest moves. Random parties are checked against
-a plain model, and the whole server is run on a simulated network and a real one.
+**The queue**
+- The song that's playing plays on until its length is up or it's withdrawn. The next song stays next
+  until it begins to play, unless it's withdrawn. Each start time follows from the lengths before it.
+- A vote leaves the other guests' songs in the same order, and changes nobody's time.
+- Adding, voting, withdrawing, leaving and the end of a song add or remove just the songs that they
+  should.
+
+**The phones' copies**
+- No two songs have the same id, and no id is used again.
+- An update's `add`, `move` and `drop` steps turn the old order into the new, and never name a song
+  that a phone wouldn't have. The update has a line for each, in order. There's an update whenever
+  the order, a count of votes or the first start time has changed.
+- That's as far as it goes. How the lines are spelled, the `votes` and `end` lines, the whole queue
+  after `clear`, and getting each update to each phone once and in order are only tested.
+
+**Requests, once they've been parsed**
+- A request acts for the guest that its own connection speaks for. It leaves every other guest's
+  songs, time, votes, token and connections as they were, though their songs may move.
+- A connection comes to speak for a guest only by joining under a free name, or by giving their token.
+- A request that's refused changes nothing. `resume`, `add`, `withdraw`, `vote`, `unvote` and `leave`
+  are accepted exactly when they should be. That a new name gets a seat if there's room is only tested.
+- A guest who has left can come back under their name, and has the time that they had, plus what has
+  been heard of their announced songs. The exception is if their seat has gone to a newcomer, which
+  needs all 200 to have been used, and none of their songs to be in the queue.
+- Nobody is counted as having left until an hour after their last connection dropped.
+- The replies to those requests and to `join`, and the queue that they leave, don't depend on any
+  token that the phone didn't give or get. That says nothing of timing, or of how tokens are drawn.
+
+## What's only tested
+As well as what's named above: parsing, ranking by votes, keeping artists apart, breaking ties, which
+spare seat a newcomer gets, that an update has the fewest moves, that songs end and absent guests
+leave on time, and the limits on connections. Each connection is told apart by a random 62-bit
+number, which is assumed to be its own. That the clock never goes back before the current song's
+start is checked at run time, when that song ends.
+
+Random parties are played from request lines and checked against a plain model, reply by reply, and
+the whole server is run on a simulated network and a real one.
 
 slow/largest_party.sh fills all 10,000 places. A change then takes about 10 ms, or 50 ms if every
 song has the same artist and length.
@@ -93,5 +138,6 @@ song has the same artist and length.
 ## The source
 - **order** puts songs in order, and **fairness** says what a fair order is.
 - **lineup** has the queue and the guests' times, **guests** has who is here, and **party** joins them.
+- **listening** proves that a whole party is fair, and **secrecy** that tokens stay secret.
 - **moves** and **wire** turn a change into an update, which **state** keeps for the phones.
 - **talk** handles a connection, whose lines **requests** parses.
