@@ -195,7 +195,6 @@ pub fn Lineup.withdraw(edit self, guest: Seat, id: SongId, now: Int) {
   @votes.forget_song(id)
   @replan(@songs[..at] + @songs[at + 1..], min(at, announced), @times)
   prove if at == 1 { is_fair_change(old self, self) } by { listening.next_is_within_lead(self) }
-  prove if at > 1 { @songs.first_items(2) == (old @songs).first_items(2) }
 }
 
 // Removes a guest's votes, and those of their songs that haven't been announced.

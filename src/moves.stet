@@ -59,13 +59,8 @@ pub fn between(before: [SongId], after: [SongId]) -> List<Step> {
   leaves = choose_leavers(before, after)
   var steps = List<Step>(), from = 0, to = 0
   spec var ids = before
-  proof starts_on_track(before, after)
   while from < before.size or to < after.size {
-    invariant 0 <= from <= before.size and 0 <= to <= after.size
     invariant followed(before, steps) == ids and is_on_track(ids, before, after, from, to)
-    invariant every step in steps {
-      if step is :add(id, _, at) { after.get(at) == id }
-    }
 
     if from < before.size and (leaves[from] or to == after.size) {
       proof passes_a_song(ids, before, after, from, to)

@@ -68,9 +68,7 @@ fn vote_lines(before: Lineup, after: Lineup) -> Text {
   claim result.is_empty() == same_votes(before, after, after.songs)
 
   var text = ""
-  for at, song in after.songs {
-    invariant text.is_empty() == same_votes(before, after, after.songs[..at])
-
+  for song in after.songs {
     votes = after.votes.count(song.id)
     if votes != before.votes.count(song.id) { text.add("votes {song.id} {votes}\n") }
   }

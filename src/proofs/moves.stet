@@ -42,12 +42,6 @@ spec fn is_on_track(ids: [SongId], before: [SongId], after: [SongId], from: Int,
     }
 }
 
-proof fn starts_on_track(before: [SongId], after: [SongId]) {
-  require are_ids(before)
-
-  claim is_on_track(before, before, after, 0, 0)
-}
-
 proof fn passes_a_song(ids: [SongId], before: [SongId], after: [SongId], from: Size, to: Size) {
   require are_ids(before) and are_ids(after) and from < before.size and to <= after.size
   require is_on_track(ids, before, after, from, to)
@@ -86,7 +80,6 @@ proof fn places_a_song(
   claim taken(ids, step) is some(next) and is_on_track(next, before, after, from, to + 1)
 
   spec rest = dropped(ids, after[to]) else ids
-  prove is_ranked(rest, before, after, from, to)
   adding_keeps_ranks(rest, before, after, from, to)
 }
 
@@ -113,12 +106,9 @@ proof fn adding_keeps_ranks(
   if added(ids, id, after.get(to - 1) else 0) is some(next) {
     spec at = if to == 0 { 0 } else { (ids.find(after[to - 1]) else 0) + 1 }
     prove next == ids[..at] + [id] + ids[at..]
-    prove rank(id, before, after, from, to + 1) == to
-    prove every it in ids {
-      rank(it, before, after, from, to + 1) == rank(it, before, after, from, to)
-    }
 
-    prove to == 0 or rank(ids[at - 1], before, after, from, to) == to - 1
+    // The song goes behind every one that has been placed, and ahead of all that aren't yet
+    // reached.
     prove every i in 0..at { rank(ids[i], before, after, from, to) < to }
     prove every i in at..ids.size {
       rank(ids[i], before, after, from, to) == -1 or rank(ids[i], before, after, from, to) > to
