@@ -103,9 +103,9 @@ A guest here means a name. The proofs are about calls that return, so they don't
 
 **The phones' copies**
 - No two songs have the same id, and no id is used again.
-- An update's `add`, `move` and `drop` steps turn the old order into the new, and never name a song
-  that a phone wouldn't have. The update has a line for each, in order. There's an update whenever
-  the order, a count of votes or the first start time has changed.
+- An update's `add`, `move` and `drop` steps turn the old order into the new, and a phone can take
+  each as it comes. The update has a line for each, in order. Comparing two queues gives an update
+  whenever the order, a count of votes or the first start time differs.
 - That's as far as it goes. How the lines are spelled, the `votes` and `end` lines, the whole queue
   after `clear`, and getting each update to each phone once and in order are only tested.
 
@@ -118,16 +118,16 @@ A guest here means a name. The proofs are about calls that return, so they don't
 - A guest who has left can come back under their name, and has the time that they had, plus what has
   been heard of their announced songs. The exception is if their seat has gone to a newcomer, which
   needs all 200 to have been used, and none of their songs to be in the queue.
-- Nobody is counted as having left until an hour after their last connection dropped.
-- The replies to those requests and to `join`, and the queue that they leave, don't depend on any
-  token that the phone didn't give or get. That says nothing of timing, or of how tokens are drawn.
+- A guest who doesn't ask to leave stays until an hour after their last connection dropped.
+- A request that changes the party would get the same reply, and leave the same queue, if the guests
+  had other tokens, unless it gives one of them. That says nothing of timing, or of guessing one.
 
 ## What's only tested
 As well as what's named above: parsing, ranking by votes, keeping artists apart, breaking ties, which
-spare seat a newcomer gets, that an update has the fewest moves, that songs end and absent guests
-leave on time, and the limits on connections. Each connection is told apart by a random 62-bit
-number, which is assumed to be its own. That the clock never goes back before the current song's
-start is checked at run time, when that song ends.
+spare seat a newcomer gets, that an update has the fewest moves, that the party is given the right time,
+that songs end and absent guests leave promptly, and the pace and time limits on connections. Each
+connection is told apart by a random 62-bit number, which is assumed to be its own. When a song ends,
+it's checked at run time that the clock hasn't gone back past its start.
 
 Random parties are played from request lines and checked against a plain model, reply by reply, and
 the whole server is run on a simulated network and a real one.

@@ -39,6 +39,12 @@ spec fn keeps_share(before: Lineup, after: Lineup, guest: Seat) -> Bool {
     and every song in after.songs { song.guest != guest or before.songs.has(song) }
 }
 
+// What's heard is measured by the start times, so a new one has to be the clock's.
+spec fn starts_on_time(before: Lineup, after: Lineup, now: Int) -> Bool {
+  after.started_at
+    == if after.songs.first() == before.songs.first() { before.started_at } else { now }
+}
+
 // Whether a guest who was here still is, with the same token and on the same phones.
 spec fn stays(before: Roster, after: Roster, guest: Seat) -> Bool {
   before.token_of(guest) is none
@@ -77,6 +83,8 @@ pub fn Party.carry_out(
   claim every at, song in lineup.songs {
     @lineup.songs.has(song) or change == :withdraw(song.id) or (change is :leave and at >= 2)
   }
+
+  claim starts_on_time(lineup, @lineup, now)
 
   // Whoever joins gets the seat that their name has had, if it's been kept, and its time.
   claim if change is :join(name) {
@@ -143,6 +151,8 @@ pub fn Party.carry_out(
       and if succeeds and own_seat is some(seat) {
         @roster.token_of(seat) is none
           and @lineup.times[seat] == lineup.times[seat]
+          and every at in 2..@lineup.songs.size { @lineup.songs[at].guest != seat }
+          and every id: SongId { not @lineup.votes.has(id, seat) }
           and result == "ok"
       }
   }
@@ -169,6 +179,9 @@ fn Party.join(edit self, phone: PhoneId, name: Name, token: Token) {
 pub fn Party.disconnect(edit self, phone: PhoneId, now: Int) {
   claim identical(@lineup, old @lineup) and @roster.seat_of(phone) is none
   claim guests.keeps_other_phones(old @roster, @roster, phone)
+  claim every seat: Seat {
+    @roster.away_since(seat) == (old @roster).away_since(seat) or @roster.away_since(seat) == now
+  }
 
   @roster.disconnect(phone, now)
 }
@@ -195,6 +208,8 @@ fn Party.withdraw(edit self, phone: PhoneId, id: SongId, now: Int) {
 
 // Does one thing that has come due, if there is any.
 pub fn Party.advance(edit self, now: Int) {
+  claim starts_on_time(old @lineup, @lineup, now)
+
   // Time only takes something from a guest whose song is over, or who has been gone for an hour.
   claim every guest: Seat {
     spec has_gone =

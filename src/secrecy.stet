@@ -37,6 +37,13 @@ pub fn keeps_tokens_secret(
   prove if change is :vote(_, _) { first == second and look_alike(one, other) }
   prove if change is :withdraw(_) { first == second and look_alike(one, other) }
   prove if change is :add(_) { first == second and look_alike(one, other) }
+
+  // The proof of leaving is slow unless it's taken in parts.
+  prove if change is :leave { identical(one.lineup, other.lineup) }
+  prove if change is :leave {
+    every it: PhoneId { one.roster.seat_of(it) == other.roster.seat_of(it) }
+  }
+
   prove if change is :leave { first == second and look_alike(one, other) }
   prove if change is :join(_) { first == second and look_alike(one, other) }
   first == second
