@@ -30,21 +30,39 @@ pub fn keeps_tokens_secret(
   claim result
   claim look_alike(one, other)
 
-  proof guests.tokens_decide_nothing(one.roster, other.roster)
-  first = one.outcome(phone, change, new_token, now)
-  second = other.outcome(phone, change, new_token, now)
-  prove if change is :resume(_) { first == second and look_alike(one, other) }
-  prove if change is :vote(_, _) { first == second and look_alike(one, other) }
-  prove if change is :withdraw(_) { first == second and look_alike(one, other) }
-  prove if change is :add(_) { first == second and look_alike(one, other) }
-
-  // The proof of leaving is slow unless it's taken in parts.
-  prove if change is :leave { identical(one.lineup, other.lineup) }
-  prove if change is :leave {
-    every it: PhoneId { one.roster.seat_of(it) == other.roster.seat_of(it) }
+  // The proof is slow unless it takes joining and leaving by themselves.
+  match change {
+    :join(name) => agree_on_join(edit one, edit other, phone, name, new_token, now)
+    :leave => agree_on_leave(edit one, edit other, phone, new_token, now)
+    else =>
+      one.outcome(phone, change, new_token, now) == other.outcome(phone, change, new_token, now)
   }
+}
 
-  prove if change is :leave { first == second and look_alike(one, other) }
-  prove if change is :join(_) { first == second and look_alike(one, other) }
-  first == second
+fn agree_on_join(
+  edit one: Party,
+  edit other: Party,
+  phone: PhoneId,
+  name: Name,
+  token: Token,
+  now: Int,
+) -> Bool {
+  proved require look_alike(one, other)
+  claim result and look_alike(one, other)
+
+  proof guests.tokens_decide_nothing(one.roster, other.roster)
+  one.outcome(phone, :join(name), token, now) == other.outcome(phone, :join(name), token, now)
+}
+
+fn agree_on_leave(
+  edit one: Party,
+  edit other: Party,
+  phone: PhoneId,
+  token: Token,
+  now: Int,
+) -> Bool {
+  proved require look_alike(one, other)
+  claim result and look_alike(one, other)
+
+  one.outcome(phone, :leave, token, now) == other.outcome(phone, :leave, token, now)
 }
