@@ -123,6 +123,21 @@ test "each guest has one vote for a song, and can take it back" {
   expect lineup.vote(bob, 6, true) fails :no_such_song
 }
 
+test "votes that go with a guest who has no songs move nobody else's songs" {
+  var lineup = Lineup()
+  for at, artist in ["Blur", "Cher", "ABBA", "ABBA", "Queen"] {
+    _ = lineup.add([ann, bob][at % 2], "guest", Track { artist, title: "title", length: minute }, 0)
+  }
+
+  lineup.vote(cat, 5, true)
+  lineup.add_songs(bob, 1, minutes: 1)
+  expect lineup.ids() == [1, 2, 5, 4, 6, 3]
+
+  // Cat only voted for a song of Ann's, so Bob's 4 stays ahead of his 6.
+  lineup.leave(cat)
+  expect lineup.ids() == [1, 2, 3, 4, 5, 6]
+}
+
 test "a song's votes go when it has played" {
   var lineup = Lineup()
   lineup.add_songs(ann, 1)
