@@ -65,6 +65,11 @@ pub type Lineup {
     every voter: Seat { keeps_votes(old self, self, voter) }
   }
 
+  // Unless a song comes or goes, a guest's songs only move if a vote for one of them has changed.
+  claim every pub method {
+    @songs.size != old @songs.size or moves_only_for_votes(old self, self)
+  }
+
   // A change that's refused changes nothing.
   claim every method { succeeds or identical(self, old self) }
 
@@ -81,6 +86,30 @@ pub spec fn keeps_votes(before: Lineup, after: Lineup, voter: Seat) -> Bool {
   every song in after.songs {
     after.votes.has(song.id, voter) == before.votes.has(song.id, voter)
   }
+}
+
+spec fn has_other_votes(before: Lineup, votes: Votes, guest: Seat) -> Bool {
+  any song in before.songs {
+    song.guest == guest and any voter: Seat {
+      votes.has(song.id, voter) != before.votes.has(song.id, voter)
+    }
+  }
+}
+
+// The songs of the guests whose songs all have the same votes as before.
+spec fn unaffected(songs: [Song], before: Lineup, votes: Votes) -> [Song] {
+  songs.filter(song => not has_other_votes(before, votes, song.guest))
+}
+
+spec fn moves_only_for_votes(before: Lineup, after: Lineup) -> Bool {
+  unaffected(after.songs, before, after.votes) == unaffected(before.songs, before, after.votes)
+}
+
+proof fn may_move(songs: [Song], before: Lineup, votes: Votes, guest: Seat) {
+  require has_other_votes(before, votes, guest)
+  claim unaffected(songs, before, votes) == unaffected(without_guest(songs, guest), before, votes)
+
+  if not songs.is_empty() { may_move(songs[..songs.size - 1], before, votes, guest) }
 }
 
 spec fn keeps_next(before: [Song], after: [Song]) -> Bool {
@@ -164,7 +193,10 @@ pub fn Lineup.vote(edit self, voter: Seat, id: SongId, is_for: Bool) {
   votes_before = @votes.count(id)
   @votes.set(id, voter, is_for)
   if at >= announced and @votes.count(id) != votes_before {
-    @songs = order.replan_guest(@songs, announced, @times, @votes, @songs[at].guest)
+    guest = @songs[at].guest
+    proof may_move(@songs, old self, @votes, guest)
+    @songs = order.replan_guest(@songs, announced, @times, @votes, guest)
+    proof may_move(@songs, old self, @votes, guest)
   }
 }
 
