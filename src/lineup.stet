@@ -237,6 +237,8 @@ pub fn Lineup.leave(edit self, guest: Seat) {
   claim every seat: Seat { seat == guest or keeps_votes(old self, self, seat) }
 
   fixed = min(announced, @songs.size)
+  if not @songs[fixed..].any(song => song.guest == guest) { return @take_back_votes(guest) }
+
   for song in @songs[fixed..] {
     invariant every at, it in @songs {
       every seat: Seat {
@@ -257,6 +259,36 @@ pub fn Lineup.leave(edit self, guest: Seat) {
   }
 
   @replan(staying, fixed, @times)
+}
+
+// As with a single vote, only the songs of the guests who lose one can move.
+fn Lineup.take_back_votes(edit self, voter: Seat) {
+  claim is_permutation(@songs, old @songs) and moves_only_for_votes(old self, self)
+
+  spec before = self
+  var loses_vote = [false; max_guests]
+  for at, song in @songs {
+    invariant every guest: Seat {
+      if loses_vote[guest] {
+        @songs.size > announced
+          and any it in @songs { it.guest == guest and @votes.has(it.id, voter) }
+      }
+    }
+
+    if at >= announced and @votes.has(song.id, voter) { loses_vote[song.guest] = true }
+  }
+
+  @votes.forget_voter(voter)
+  for guest in 0..max_guests {
+    invariant is_fair(@songs, announced, @times) and is_permutation(@songs, before.songs)
+    invariant @songs.first_items(2) == before.songs.first_items(2)
+    invariant unaffected(@songs, before, @votes) == unaffected(before.songs, before, @votes)
+
+    if not loses_vote[guest] { continue }
+    proof may_move(@songs, before, @votes, guest)
+    @songs = order.replan_guest(@songs, announced, @times, @votes, guest)
+    proof may_move(@songs, before, @votes, guest)
+  }
 }
 
 // Picks one of these seats for a newcomer. A seat keeps its time, so that even a new name doesn't

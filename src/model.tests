@@ -68,9 +68,12 @@ pub fn Model.vote(edit self, voter: Int, at: Int, is_for: Bool) {
 
 pub fn Model.leave(edit self, guest: Int) {
   kept = @queue.first_items(2).map(entry => entry.id)
+  voted_for = @queue.filter(entry => entry.voters.has(guest) and not kept.has(entry.id))
+  size = @queue.size
   @queue.retain(entry => entry.guest != guest or kept.has(entry.id))
   for edit entry in @queue { _ = entry.voters.swap_remove(guest) }
-  @arrange(2)
+  if @queue.size < size { return @arrange(2) }
+  for owner in Set.of(voted_for.map(entry => entry.guest).sorted()) { @arrange(2, only: owner) }
 }
 
 pub fn Model.screen(self) -> Text {

@@ -9,7 +9,7 @@ pub fn Votes.new() -> Votes { Votes {} }
 
 pub fn Votes.count(self, id: SongId) -> Size { @voters.get(id)?.value.size else 0 }
 
-pub spec fn Votes.has(self, id: SongId, voter: Seat) -> Bool {
+pub fn Votes.has(self, id: SongId, voter: Seat) -> Bool {
   @voters.get(id) is some(voters) and voters.has(voter)
 }
 
