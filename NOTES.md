@@ -7,14 +7,27 @@
   have nothing waiting when the next song is chosen, it goes to someone else and stays there. So with
   short songs they get every other turn, and fall behind without limit. They can make that up later,
   but so can a latecomer, who starts level with them and may then have the speakers for hours.
+  The alternative is a limit on how far anyone can be behind, which would cost that guest their due.
 - **May a guest jump their turn to keep an artist's songs apart?** We say no, since the spec says
   "never" of fairness and "where it can" of artists.
+- **Should the order look ahead to keep artists apart?** Today it looks back one song. So a guest's
+  waiting Cher, ABBA, ABBA play in that order, though ABBA, Cher, ABBA would part them. Looking ahead
+  would more often override votes, and the order in which songs were added.
+- **Whose are "a guest's own songs" in a vote?** We say the guest's who added the song, so anyone may
+  vote for any song. The other reading lets a guest vote only for their own. A vote can also move
+  other guests' songs later, when a song comes or goes and the artists are parted afresh.
 - **May a vote shift other guests' start times?** We let it. If it brings a longer song forward, that
   guest's later turns come later, as fairness demands. The other songs keep their order.
 - **Does leaving withdraw the song announced as next?** We say no. Its guest can withdraw it first.
 - **What stops one person from joining under several names?** Nothing, as the spec has no accounts or
   host. Each name gets a share and a seat, and anyone who can reach the port may join. Someone who
-  takes a new name for each song can keep everyone else waiting.
+  takes a new name for each song can keep everyone else waiting. One phone can also take all 200
+  seats at once, and they stay taken for an hour after it hangs up. A limit on names for each address
+  would stop both, but would also limit guests who share an address.
+- **Should a name be kept for a guest who has left?** Today anyone may join under it, and can then
+  withdraw that guest's playing or next song. The alternative is to need the old token to come back.
+- **Should a newcomer to a reused seat start afresh?** Today they take on its last guest's time, so
+  they can wait for songs that weren't theirs. Starting afresh would make changing names pay more.
 - **Should a party outlive the server?** The spec doesn't ask for it, so a restart begins a new one.
 
 ## Rules that must always hold
@@ -25,7 +38,8 @@
    guest withdraws it.
 4. Every phone lists the same songs in the same order, with the same start times.
 5. My song stays in the queue until it has played once, or I withdraw it or leave.
-6. An artist isn't played twice running if a guest whose turn it is has something else waiting.
+6. An artist isn't played twice running if a guest whose turn it is has something else waiting
+   when the song is announced.
    Rule 2 comes first, so a vote can list two together, but the next song is always chosen afresh.
 7. I'm charged for what was heard of my songs, and nothing that another guest does changes my time.
 8. While I have a song waiting, no other name is heard for more than forty minutes longer than mine,

@@ -85,19 +85,22 @@ A guest here means a name. The proofs are about calls that return, so they don't
 **Sharing the time**
 - A guest is charged for just what was heard of their songs, even one that's cut short. Their time
   changes in one other way, when they add a song while they have none, as described above.
+  But once 200 names have been used, a newcomer begins with the time of the guest whose seat they take.
 - Beyond the two announced songs, no song is due to start while a guest who will have had less time
   has one waiting. Each new next song is chosen by the same rule.
 - However many songs a guest adds, those beyond the announced two never take them more than twenty
   minutes ahead of someone who is waiting.
 - Over any stretch of a party in which I always have a song waiting, whatever anyone does, no guest
   is heard for more than forty minutes longer than I am, plus any lead that I had over them at its
-  start. Forty minutes is two announced songs. What's heard is measured by the queue's start times,
-  a song at a time, and not at the speakers.
+  start. Nothing limits that lead, even over a guest who has yet to arrive. Forty minutes is two
+  announced songs. What's heard is measured by the queue's start times, a song at a time, and not at
+  the speakers.
 
 **The queue**
 - The song that's playing plays on until its length is up or it's withdrawn. The next song stays next
   until it begins to play, unless it's withdrawn. Each start time follows from the lengths before it.
-- A vote leaves the other guests' songs in the same order, and changes nobody's time.
+- A vote leaves the other guests' songs in the same order, and changes nobody's time. Unless a song
+  comes or goes, the same holds of the votes that go with a guest who leaves.
 - Adding, voting, withdrawing, leaving and the end of a song add or remove just the songs that they
   should.
 
