@@ -259,6 +259,15 @@ test "a guest may stay silent, and a stranger may not" with scenarios {
   })
 }
 
+test "a phone whose guest has left from another may not stay silent" with scenarios {
+  with_server(() => {
+    expect send("tablet", "resume {join("ann")}\n") == "ok ann\n"
+    expect send("ann", "leave\n") == "ok\n"
+    wait(2m)
+    expect receive("tablet") == "bye idle\n"
+  })
+}
+
 test "a shutdown doesn't wait for an idle guest" with scenarios {
   with_server(() => {
     _ = join("ann")
