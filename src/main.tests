@@ -268,6 +268,20 @@ test "a phone whose guest has left from another may not stay silent" with scenar
   })
 }
 
+test "a silent phone stays just if it's watching or still a guest's" with scenarios {
+  is_watching = each(false, true)
+  leaver = each("ann", "tablet", "stranger")
+  with_server(() => {
+    _ = send("tablet", "resume {join("ann")}\n")
+    if is_watching { _ = send("tablet", "watch\n") }
+    _ = send(leaver, "leave\n")
+    wait(50s)
+    expect receive("tablet") == ""
+    wait(20s)
+    expect receive("tablet") == if is_watching or leaver == "stranger" { "" } else { "bye idle\n" }
+  })
+}
+
 test "a shutdown doesn't wait for an idle guest" with scenarios {
   with_server(() => {
     _ = join("ann")
