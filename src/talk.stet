@@ -39,8 +39,15 @@ pub fn handle_connection(edit connection: listener.Connection) {
   loop {
     phone.catch_up(edit connection)
     connection.mark_idle()  // A shutdown doesn't wait for a connection that is between requests.
-    line =
-      connection.read_line_or(max_line_size, state.changed, () => phone.is_behind()) else continue
+
+    // The limit can change during the wait, if the guest leaves from another phone.
+    idle_timeout = phone.idle_timeout()
+    connection.idle_timeout = idle_timeout
+    line = connection.read_line_or(
+      max_line_size,
+      state.changed,
+      () => phone.is_behind() or phone.idle_timeout() != idle_timeout,
+    ) else continue
 
     wait_for_turn(edit connection, edit allowance)
     reply = phone.run(edit connection, requests.parse(line)) catch Refusal(refusal) {
@@ -54,7 +61,6 @@ pub fn handle_connection(edit connection: listener.Connection) {
     // By the time that a phone has its reply, its copy shows what it did.
     phone.catch_up(edit connection)
     connection.send("{reply}\n")
-    connection.idle_timeout = phone.idle_timeout()
   }
 }
 
