@@ -10,6 +10,7 @@ artist and length, which is the most work to order.
 import asyncio
 import os
 import random
+import signal
 import subprocess
 import sys
 import time
@@ -95,6 +96,30 @@ async def timed(name, request):
     print(f"{name}: {(time.monotonic() - start) * 1000:.0f} ms")
 
 
+async def hanging_up_is_cheap(guest, token):
+    """Whether 300 phones that hang up together hold a guest up for less time than 80 votes take."""
+    phones = [await Phone().connect() for _ in range(300)]
+    for phone in phones:
+        await phone.ask(f"resume {token}")
+    start = time.monotonic()
+    for phone in phones[:40]:
+        await phone.ask(f"vote {guest.ids[-1]}")
+        await phone.ask(f"unvote {guest.ids[-1]}")
+    voting = time.monotonic() - start
+
+    server.send_signal(signal.SIGSTOP)  # so that it finds them all gone at once
+    for phone in phones:
+        phone.writer.close()
+        await phone.writer.wait_closed()
+    start = time.monotonic()
+    server.send_signal(signal.SIGCONT)
+    for _ in range(3):
+        await guest.ask("time")
+    stall = time.monotonic() - start
+    print(f"80 votes: {voting * 1000:.0f} ms, 300 hanging up: {stall * 1000:.0f} ms")
+    return stall < voting
+
+
 async def party():
     rng = random.Random(1)
     watchers = [await Phone().connect()]
@@ -109,6 +134,13 @@ async def party():
 
     await timed("filling the queue", asyncio.gather(*map(fill, busy)))
     assert await guests[0].ask(new_song(rng), "error") == "too_many_songs"
+
+    # A second or third try allows for a busy machine.
+    for seat in range(3):
+        if await hanging_up_is_cheap(guests[seat], tokens[seat]):
+            break
+    else:
+        raise AssertionError("phones that hang up together stall the party")
 
     watchers += [await Phone().connect() for _ in range(2)]
     await timed("watch", watchers[1].ask("watch"))
