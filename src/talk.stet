@@ -30,6 +30,9 @@ pub const options: listener.Options = listener.Options {
 unique type Phone { id: PhoneId, seen: Int? = none } cleanup disconnect(id)
 
 fn disconnect(phone: PhoneId) {
+  // Any number of phones can hang up at once, and nothing paces that, so it has to be cheap.
+  claim wire.update never called
+
   if state.current().has_phone(phone) { state.change((party, now) => party.disconnect(phone, now)) }
 }
 
