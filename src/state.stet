@@ -2,6 +2,7 @@
 // so if it fails or panics, the party stays as it was and the other connections carry on.
 import shared_state { Queue, SharedState, Visitor }
 import tasks
+import ./guests { PhoneId }
 import ./lineup { Lineup }
 import ./party { Party }
 import ./wire
@@ -40,7 +41,7 @@ pub fn now() -> Int { shared_state.read(Shared, state => state.now()) }
 // The party as it is at this moment. It isn't copied, however long the queue is.
 pub fn current() -> Frozen<Party> { shared_state.read(Shared, state => state.party) }
 
-// Every change goes through here. `apply` is given the party and the time.
+// Every change but `disconnect` goes through here. `apply` is given the party and the time.
 pub fn change<R: Owned, E>(apply: pure fn(edit Party, Int) -> R fails E uses nothing) -> R fails E {
   shared_state.change(Shared, (state, tx) => {
     before = state.party
@@ -49,6 +50,15 @@ pub fn change<R: Owned, E>(apply: pure fn(edit Party, Int) -> R fails E uses not
     state.publish(before.lineup)
     tx.wake_all(changed)
     answer
+  })
+}
+
+// There's no update to look for, since Party.disconnect is proved to leave the lineup as it is.
+pub fn disconnect(phone: PhoneId) {
+  shared_state.change(Shared, (state, tx) => {
+    time = state.now()
+    state.party.edit_value(party => party.disconnect(phone, time))
+    tx.wake_all(changed)
   })
 }
 

@@ -33,7 +33,7 @@ fn disconnect(phone: PhoneId) {
   // Any number of phones can hang up at once, and nothing paces that, so it has to be cheap.
   claim wire.update never called
 
-  if state.current().has_phone(phone) { state.change((party, now) => party.disconnect(phone, now)) }
+  if state.current().has_phone(phone) { state.disconnect(phone) }
 }
 
 pub fn handle_connection(edit connection: listener.Connection) {
