@@ -63,3 +63,4 @@
 - A connection may send 100 requests at once, and is then slowed to 20 a second.
 - A connection that isn't a guest's or watching is closed after a minute of silence, and any is
   closed after a minute without reading what it's sent.
+- Once three quarters of the server's connections are in use, an address that has 16 gets no more.

@@ -21,6 +21,7 @@ const pace: BucketLimit = BucketLimit { n: 20, per: 1s, burst: 100 }
 pub const options: listener.Options = listener.Options {
   shutdown_timeout: 4s,
   request_read_timeout: 30s,
+  max_per_address: 16,  // This only applies once three quarters of the slots are taken.
   files_per_connection: 0,
   memory_per_connection: 1 << 20,  // A slow phone keeps alive the queue that it's being sent.
 }
