@@ -6,6 +6,12 @@ test "a name is taken however it's capitalized" {
   expect roster.seat_of(PhoneId(2)) is none
 }
 
+test "a name is taken even with a zero-width space after it" {
+  var roster = Roster()
+  roster.join(PhoneId(1), "ann", "first")
+  expect roster.join(PhoneId(2), "ann\u{200b}", "second") fails :name_taken
+}
+
 test "a full party takes nobody else" {
   var roster = Roster()
   for i in 0..max_guests { roster.join(PhoneId(i), "guest{i}", "token{i}") }

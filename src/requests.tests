@@ -7,6 +7,11 @@ test "a name is one word that's safe to show" {
   expect parse("join {name}") fails :bad_name
 }
 
+test "a name or a title that shows as nothing is blank" {
+  expect parse("join \u{3164}") fails :bad_name
+  expect parse("add 215 ABBA | \u{ad}") fails :bad_title
+}
+
 expect parse("unvote 7") == :change(:vote(7, false))
 expect parse("vote") fails :bad_arguments
 expect parse("list all") fails :bad_arguments
