@@ -53,6 +53,7 @@
 - Each guest has one vote for each song, including their own. Repeating a vote changes nothing.
 - The same song may be added twice, so check the queue before retrying an `add` that got no reply.
 - Names and artists match whatever their capitals, and artists whatever the spaces between words.
+  Invisible characters count for nothing, but look-alike letters from two alphabets still differ.
 - An artist can't contain `|`. No name, artist or title may be blank or have a control character.
 - A dropped connection isn't leaving. A guest has left after an hour with no phone connected.
 - Leaving ends the token and frees the name. Whoever joins under it next has that guest's time, and

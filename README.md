@@ -126,7 +126,7 @@ A guest here means a name. The proofs are about calls that return, so they don't
   had other tokens, unless it gives one of them. That says nothing of timing, or of guessing one.
 
 ## What's only tested
-As well as what's named above: parsing, ranking by votes, keeping artists apart, breaking ties, which
+As well as what's named above: parsing, matching names, ranking by votes, keeping artists apart, breaking ties, which
 spare seat a newcomer gets, that an update has the fewest moves, that the party is given the right time,
 that songs end and absent guests leave promptly, and the pace and time limits on connections. Each
 connection is told apart by a random 62-bit number, which is assumed to be its own. When a song ends,
@@ -143,4 +143,4 @@ song has the same artist and length.
 - **lineup** has the queue and the guests' times, **guests** has who is here, and **party** joins them.
 - **listening** proves that a whole party is fair, and **secrecy** that tokens stay secret.
 - **moves** and **wire** turn a change into an update, which **state** keeps for the phones.
-- **talk** handles a connection, whose lines **requests** parses.
+- **talk** handles a connection, whose lines **requests** parses. **visible** compares what guests type.

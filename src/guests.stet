@@ -1,7 +1,7 @@
 // Who is at the party.
 import sha256
-import unicode
 import ./refusal { Refusal }
+import ./visible
 
 pub const max_guests = 200
 const max_name_size = 64
@@ -16,7 +16,7 @@ pub type Seat = Int where 0 <= it < max_guests
 // Every phone shows a name as one word of a line, so it mustn't be able to pass for anything more.
 pub type Name = Text
   where it.size <= max_name_size
-    and not it.is_blank()
+    and not visible.is_blank(it)
     and it.chars.all(c => not c.is_space() and not c.is_unsafe_to_print())
 
 // The secret that lets a guest connect again, or from a second phone.
@@ -146,7 +146,7 @@ pub fn Roster.vacated(self) -> List<Seat> {
 
 // Seats a guest. `spare` is one of the vacated seats, to use if there's no other.
 pub fn Roster.join(edit self, phone: PhoneId, name: Name, token: Token, spare: Seat? = none) {
-  spec key = unicode.name_key(name)
+  spec key = visible.key(name)
   claim if succeeds { has_joined(old self, self, phone, key, token) }
   claim if succeeds and @seat_of(phone) is some(seat) { @name_of(seat) == name }
 
@@ -165,7 +165,7 @@ pub fn Roster.join(edit self, phone: PhoneId, name: Name, token: Token, spare: S
   }
 
   if @phones.has(phone) { fail Refusal.already_joined }
-  guest = Guest { name, name_key: unicode.name_key(name), token }
+  guest = Guest { name, name_key: visible.key(name), token }
 
   // Someone who comes back gets their old seat, and with it the time that they've had.
   own_seat = @guests.find_where(other => other.name_key == guest.name_key)

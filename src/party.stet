@@ -1,11 +1,11 @@
 // The guests and their queue, and who may do what to it. Nothing here waits or reads a clock.
-import unicode
 import ./guests { Name, PhoneId, Roster, Seat, Token, has_joined }
 import ./lineup { Lineup, keeps_votes }
 import ./listening { is_fair_change }
 import ./refusal { Refusal }
 import ./requests { Change }
 import ./songs { Song, SongId, Track }
+import ./visible
 
 part secrecy
 
@@ -90,16 +90,14 @@ pub fn Party.carry_out(
   claim if change is :join(name) {
     identical(@lineup, lineup)
       and if succeeds {
-        has_joined(roster, @roster, phone, unicode.name_key(name), new_token)
+        has_joined(roster, @roster, phone, visible.key(name), new_token)
           and result == "ok {new_token}"
       }
   }
 
   claim if change is :join(name) and own_seat is none {
     every seat: Seat {
-      if roster.holder(seat) == unicode.name_key(name) {
-        succeeds == (roster.token_of(seat) is none)
-      }
+      if roster.holder(seat) == visible.key(name) { succeeds == (roster.token_of(seat) is none) }
     }
   }
 

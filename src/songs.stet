@@ -2,6 +2,7 @@
 import fnv
 import unicode
 import ./guests { Name, Seat }
+import ./visible
 
 // Every guest gets their first song whole, so this bounds how far one can get ahead of another.
 const max_length = 20 * 60 * 1_000
@@ -15,7 +16,7 @@ pub type Length = Int where 1_000 <= it <= max_length
 // A title or an artist. Every phone shows it, so it mustn't be able to pass for a line of its own.
 pub type Label = Text
   where it.size <= max_label_size
-    and not it.is_blank()
+    and not visible.is_blank(it)
     and it.chars.all(c => not c.is_unsafe_to_print())
 
 pub data Track { artist: Label, title: Label, length: Length }
@@ -42,7 +43,7 @@ pub fn Song.new(id: SongId, guest: Seat, added_by: Name, track: Track) -> Song {
 
 // Guests type the same artist with different capitals and spaces.
 fn artist_key(artist: Str) -> u64 {
-  fnv.hash_64(unicode.words(unicode.name_key(artist)).list().join(" "))
+  fnv.hash_64(unicode.words(visible.key(artist)).list().join(" "))
 }
 
 expect artist_key("Sigur  Rós") == artist_key("SIGUR RO\u{301}S")
