@@ -212,6 +212,13 @@ pub fn Roster.disconnect(edit self, phone: PhoneId, now: Int) {
 pub fn Roster.next_departure(self) -> (Int, Seat)? {
   claim if result is some((time, seat)) { @away_since(seat) == time - 60 * 60 * 1_000 }
 
+  // No absent guest is overlooked.
+  claim every guest in @guests {
+    if guest.away_since is some(away) {
+      result is some((time, _)) and time <= away + 60 * 60 * 1_000
+    }
+  }
+
   since = try @guests.filter_map(guest => guest.away_since).min()
   (since + max_absence, try @guests.find_where(guest => guest.away_since == since))
 }

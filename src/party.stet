@@ -84,6 +84,9 @@ pub fn Party.carry_out(
     @lineup.songs.has(song) or change == :withdraw(song.id) or (change is :leave and at >= 2)
   }
 
+  // Only an `add` makes the queue longer, and by just one song.
+  claim @lineup.songs.size <= lineup.songs.size + if change is :add(_) { 1 } else { 0 }
+
   claim starts_on_time(lineup, @lineup, now)
 
   // Whoever joins gets the seat that their name has had, if it's been kept, and its time.

@@ -32,6 +32,12 @@ pub data Song {
 }
 
 pub fn Song.new(id: SongId, guest: Seat, added_by: Name, track: Track) -> Song {
+  // The claims about adding a song call this too, so they wouldn't notice a slip in it.
+  claim result.id == id and result.guest == guest and result.length == track.length
+  claim result.credits.artist == track.artist
+    and result.credits.title == track.title
+    and result.credits.added_by == added_by
+
   Song {
     id,
     guest,
