@@ -9,7 +9,8 @@ import ./visible
 
 part secrecy
 
-pub type Party { roster: Roster, pub readonly lineup: Lineup }
+// The lineup is shared, so that a change to the roster alone doesn't copy the queue.
+pub type Party { roster: Roster, pub readonly lineup: Frozen<Lineup> }
   claim every method { is_fair_change(old @lineup, @lineup) }
 
   // A request that's refused changes nothing.
@@ -53,7 +54,7 @@ spec fn stays(before: Roster, after: Roster, guest: Seat) -> Bool {
     })
 }
 
-pub fn Party.new() -> Party { Party { roster: Roster(), lineup: Lineup() } }
+pub fn Party.new() -> Party { Party { roster: Roster(), lineup: Frozen.of(Lineup()) } }
 
 fn Party.seat_of(self, phone: PhoneId) -> Seat {
   @roster.seat_of(phone) else fail Refusal.not_joined
@@ -191,20 +192,23 @@ fn Party.leave(edit self, phone: PhoneId) { @vacate(@seat_of(phone)) }
 
 fn Party.vacate(edit self, guest: Seat) {
   @roster.leave(guest)
-  @lineup.leave(guest)
+  @lineup.edit_value(lineup => lineup.leave(guest))
 }
 
 fn Party.add(edit self, phone: PhoneId, track: Track, now: Int) -> SongId {
   guest = @seat_of(phone)
-  @lineup.add(guest, @roster.name_of(guest), track, now)
+  name = @roster.name_of(guest)
+  @lineup.edit_value(lineup => lineup.add(guest, name, track, now))
 }
 
 fn Party.vote(edit self, phone: PhoneId, id: SongId, is_for: Bool) {
-  @lineup.vote(@seat_of(phone), id, is_for)
+  guest = @seat_of(phone)
+  @lineup.edit_value(lineup => lineup.vote(guest, id, is_for))
 }
 
 fn Party.withdraw(edit self, phone: PhoneId, id: SongId, now: Int) {
-  @lineup.withdraw(@seat_of(phone), id, now)
+  guest = @seat_of(phone)
+  @lineup.edit_value(lineup => lineup.withdraw(guest, id, now))
 }
 
 // Does one thing that has come due, if there is any.
@@ -232,7 +236,7 @@ pub fn Party.advance(edit self, now: Int) {
   }
 
   if @roster.next_departure() is some((time, guest)) and time <= now { return @vacate(guest) }
-  @lineup.advance(now)
+  @lineup.edit_value(lineup => lineup.advance(now))
 }
 
 // When `advance` will next have something to do.
