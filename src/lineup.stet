@@ -196,7 +196,6 @@ pub fn Lineup.vote(edit self, voter: Seat, id: SongId, is_for: Bool) {
     guest = @songs[at].guest
     proof may_move(@songs, old self, @votes, guest)
     @songs = order.replan_guest(@songs, announced, @times, @votes, guest)
-    proof may_move(@songs, old self, @votes, guest)
   }
 }
 

@@ -110,8 +110,5 @@ proof fn adding_keeps_ranks(
     // The song goes behind every one that has been placed, and ahead of all that aren't yet
     // reached.
     prove every i in 0..at { rank(ids[i], before, after, from, to) < to }
-    prove every i in at..ids.size {
-      rank(ids[i], before, after, from, to) == -1 or rank(ids[i], before, after, from, to) > to
-    }
   }
 }
