@@ -1,0 +1,53 @@
+#!/usr/bin/env python3
+"""Checks who may join under which name. A scene has only one address, so this uses real sockets.
+
+PROGRAM is the server's path, and PORT is a free port.
+"""
+import contextlib
+import os
+import socket
+import subprocess
+
+PORT = int(os.environ["PORT"])
+COMMAND = [os.environ["PROGRAM"], "--listen", f"127.0.0.1:{PORT}"]
+HERE, THERE = "127.0.0.2", "127.0.0.3"
+
+
+@contextlib.contextmanager
+def party(*options):
+    with subprocess.Popen([*COMMAND, *options], stdout=subprocess.PIPE) as server:
+        try:
+            assert server.stdout.readline().startswith(b"listening on")
+            yield
+        finally:
+            server.kill()
+
+
+class Phone:
+    def __init__(self, address):
+        self.lines = socket.create_connection(("127.0.0.1", PORT), 30, (address, 0)).makefile("rw")
+
+    def ask(self, request):
+        print(request, file=self.lines, flush=True)
+        return self.lines.readline().rstrip("\n")
+
+    def join(self, name):
+        word, token = self.ask(f"join {name}").split()
+        assert word == "ok", (name, token)
+        return token
+
+
+def an_address_has_three_names():
+    with party():
+        phone, other = Phone(HERE), Phone(THERE)
+        for name in "abc":
+            phone.join(name)
+            assert phone.ask("leave") == "ok"
+        assert phone.ask("join d") == "error too_many_names"
+        phone.join("B")
+        other.join("d")
+        assert other.ask("leave") == "ok"
+        assert Phone(HERE).ask("join d") == "error too_many_names"
+
+
+an_address_has_three_names()
