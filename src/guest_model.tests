@@ -32,16 +32,21 @@ pub data Person {
   last_seen: Int = 0,
 }
 
-pub data PartyModel { music: Model = Model {}, people: List<Person> = [] }
+pub data PartyModel {
+  names_per_address: Int,
+  music: Model = Model {},
+  people: List<Person> = [],
+  joins: List<(Int, Text)> = [],  // the address and the name of each that was accepted
+}
 
 fn PartyModel.guest_on(self, phone: Int) -> Int? {
   @people.find_where(person => person.phones.has(phone))
 }
 
-pub fn PartyModel.reply(edit self, phone: Int, ask: Ask, now: Int) -> Text {
+pub fn PartyModel.reply(edit self, phone: Int, address: Int, ask: Ask, now: Int) -> Text {
   guest = @guest_on(phone) else {
     return match ask {
-      :join(name, token) => @join(Person { name, token, phones: [phone] })
+      :join(name, token) => @join(Person { name, token, phones: [phone] }, address)
       :resume(token) => @resume(phone, token)
       else => "error not_joined"
     }
@@ -69,22 +74,27 @@ pub fn PartyModel.reply(edit self, phone: Int, ask: Ask, now: Int) -> Text {
   "ok"
 }
 
-fn PartyModel.join(edit self, person: Person) -> Text {
+fn PartyModel.join(edit self, person: Person, address: Int) -> Text {
+  var place = @people.size
   if @people.find_where(it => it.name.equals_no_case_ascii(person.name)) is some(guest) {
     if @people[guest].is_here { return "error name_taken" }
-    @people[guest] = person
-  } else if @people.size < 200 {
-    @people.push(person)
-  } else {
+    place = guest
+  } else if @people.size == 200 {
     spare = List
       .filled_by(200, guest => guest)
       .filter(
         guest => not @people[guest].is_here and not @music.queue.any(entry => entry.guest == guest)
       )
-    guest = spare.min_by(it => @music.had[it]) else return "error party_full"
-    @people[guest] = person
+    place = spare.min_by(it => @music.had[it]) else return "error party_full"
   }
 
+  names = @joins.filter(it => it.0 == address).map(it => it.1) + [person.name]
+  if Set.of(names.map(name => name.lower_ascii())).size > @names_per_address {
+    return "error too_many_names"
+  }
+
+  @joins.push((address, person.name))
+  if place == @people.size { @people.push(person) } else { @people[place] = person }
   "ok {person.token}"
 }
 

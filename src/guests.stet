@@ -1,5 +1,7 @@
 // Who is at the party.
+import addr { Addr }
 import sha256
+import ./addresses { NameLimit, UsedNames, is_counted }
 import ./refusal { Refusal }
 import ./visible
 
@@ -32,8 +34,11 @@ fn Guest.has_token(self, given: Str) -> Bool {
   @token is some(token) and sha256.constant_time_eq(token, given)
 }
 
-pub type Roster { guests: List<Guest> = [], phones: Map<PhoneId, Seat> = Map() }
-  where guests.size <= max_guests
+pub type Roster {
+  guests: List<Guest> = [],
+  phones: Map<PhoneId, Seat> = Map(),
+  pub readonly used_names: Frozen<UsedNames>,  // It's shared, so that only a join copies it.
+} where guests.size <= max_guests
   // No name has two seats, so a guest can't come back to a fresh one.
   claim @guests.all_distinct(guest => guest.name_key)
 
@@ -54,6 +59,9 @@ pub type Roster { guests: List<Guest> = [], phones: Map<PhoneId, Seat> = Map() }
     every seat: Seat { @token_of(seat) == (old self).token_of(seat) }
   }
 
+  // A name counts against its address for the whole party.
+  claim every method except [join] { identical(@used_names, old @used_names) }
+
   // Only a dropped connection starts an absence.
   claim every method except [disconnect] {
     every seat: Seat {
@@ -73,6 +81,7 @@ pub spec fn Roster.away_since(self, seat: Seat) -> Int? { (try @guests.get(seat)
 // Whether two rosters are the same, apart from what their tokens are.
 pub spec fn differ_only_in_tokens(one: Roster, other: Roster) -> Bool {
   every phone: PhoneId { one.seat_of(phone) == other.seat_of(phone) }
+    and identical(one.used_names, other.used_names)
     and one.guests.size == other.guests.size
     and every seat, guest in one.guests {
       guest == Guest { ..other.guests[seat], token: guest.token }
@@ -124,7 +133,9 @@ pub spec fn has_joined(
     }
 }
 
-pub fn Roster.new() -> Roster { Roster {} }
+pub fn Roster.new(names_per_address: NameLimit) -> Roster {
+  Roster { used_names: Frozen.of(UsedNames(names_per_address)) }
+}
 
 // Returns the guest that a phone speaks for.
 pub fn Roster.seat_of(self, phone: PhoneId) -> Seat? { @phones.get(phone) }
@@ -145,10 +156,18 @@ pub fn Roster.vacated(self) -> List<Seat> {
 }
 
 // Seats a guest. `spare` is one of the vacated seats, to use if there's no other.
-pub fn Roster.join(edit self, phone: PhoneId, name: Name, token: Token, spare: Seat? = none) {
+pub fn Roster.join(
+  edit self,
+  phone: PhoneId,
+  address: Addr,
+  name: Name,
+  token: Token,
+  spare: Seat? = none,
+) {
   spec key = visible.key(name)
   claim if succeeds { has_joined(old self, self, phone, key, token) }
   claim if succeeds and @seat_of(phone) is some(seat) { @name_of(seat) == name }
+  claim if succeeds { is_counted(old @used_names, @used_names, address, key) }
 
   // Another name's seat is only taken when every seat has been used.
   claim every seat: Seat {
@@ -169,15 +188,11 @@ pub fn Roster.join(edit self, phone: PhoneId, name: Name, token: Token, spare: S
 
   // Someone who comes back gets their old seat, and with it the time that they've had.
   own_seat = @guests.find_where(other => other.name_key == guest.name_key)
-  if own_seat is none and @guests.size < max_guests {
-    @phones[phone] = @guests.size
-    return @guests.push(guest)
-  }
-
-  seat: Seat = own_seat else spare else fail Refusal.party_full
-  if @guests[seat].token is not none { fail Refusal.name_taken }
+  seat: Seat = own_seat else Seat.of(@guests.size) else spare else fail Refusal.party_full
+  if @guests.get(seat) is some(last) and last.token is not none { fail Refusal.name_taken }
+  @used_names.edit_value(names => names.add(address, guest.name_key))
   @phones[phone] = seat
-  @guests[seat] = guest
+  if seat == @guests.size { @guests.push(guest) } else { @guests[seat] = guest }
 }
 
 // Lets a phone speak for the guest who has this token, and returns their name.

@@ -1,26 +1,28 @@
+const home: Addr = :v4(1)
+
 test "a name is taken however it's capitalized" {
-  var roster = Roster()
-  roster.join(PhoneId(1), "Zoë", "first")
-  expect roster.join(PhoneId(2), "ZOË", "second") fails :name_taken
+  var roster = Roster(max_guests)
+  roster.join(PhoneId(1), home, "Zoë", "first")
+  expect roster.join(PhoneId(2), home, "ZOË", "second") fails :name_taken
   expect roster.seat_of(PhoneId(1)) == 0
   expect roster.seat_of(PhoneId(2)) is none
 }
 
 test "a name is taken even with a zero-width space after it" {
-  var roster = Roster()
-  roster.join(PhoneId(1), "ann", "first")
-  expect roster.join(PhoneId(2), "ann\u{200b}", "second") fails :name_taken
+  var roster = Roster(max_guests)
+  roster.join(PhoneId(1), home, "ann", "first")
+  expect roster.join(PhoneId(2), home, "ann\u{200b}", "second") fails :name_taken
 }
 
 test "a full party takes nobody else" {
-  var roster = Roster()
-  for i in 0..max_guests { roster.join(PhoneId(i), "guest{i}", "token{i}") }
-  expect roster.join(PhoneId(-1), "late", "token") fails :party_full
+  var roster = Roster(max_guests)
+  for i in 0..max_guests { roster.join(PhoneId(i), home, "guest{i}", "token{i}") }
+  expect roster.join(PhoneId(-1), home, "late", "token") fails :party_full
 }
 
 test "only the whole token resumes a guest" {
-  var roster = Roster()
-  roster.join(PhoneId(1), "ann", "secret")
+  var roster = Roster(max_guests)
+  roster.join(PhoneId(1), home, "ann", "secret")
   roster.disconnect(PhoneId(1), 0)
   expect roster.seat_of(PhoneId(1)) is none
   expect roster.resume(PhoneId(2), each("", "secre", "secrets", "ann")) fails :bad_token
@@ -29,19 +31,19 @@ test "only the whole token resumes a guest" {
 }
 
 test "leaving signs out every phone, and frees the name" {
-  var roster = Roster()
-  roster.join(PhoneId(1), "ann", "old")
+  var roster = Roster(max_guests)
+  roster.join(PhoneId(1), home, "ann", "old")
   _ = roster.resume(PhoneId(2), "old")
   roster.leave(0)
-  roster.join(PhoneId(3), "Ann", "new")
+  roster.join(PhoneId(3), home, "Ann", "new")
   expect roster.seat_of(PhoneId(3)) == 0
   expect roster.seat_of(PhoneId(each(1, 2))) is none
   expect roster.resume(PhoneId(4), "old") fails :bad_token
 }
 
 test "a guest is absent only while none of their phones is connected" {
-  var roster = Roster()
-  roster.join(PhoneId(1), "ann", "secret")
+  var roster = Roster(max_guests)
+  roster.join(PhoneId(1), home, "ann", "secret")
   _ = roster.resume(PhoneId(2), "secret")
   roster.disconnect(PhoneId(1), 10)
   expect roster.next_departure() is none

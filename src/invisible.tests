@@ -22,7 +22,7 @@ test "an invisible character is allowed anywhere in a name or an artist, and cha
   expect parse("join {disguised}") == :change(:join(disguised))
   expect artist_key(disguised) == artist_key("ann")
 
-  var roster = Roster()
-  roster.join(PhoneId(1), "ann", "first")
-  expect roster.join(PhoneId(2), disguised, "second") fails :name_taken
+  var roster = Roster(names_per_address: 3)
+  roster.join(PhoneId(1), :v4(1), "ann", "first")
+  expect roster.join(PhoneId(2), :v4(2), disguised, "second") fails :name_taken
 }

@@ -1,4 +1,6 @@
 // The guests and their queue, and who may do what to it. Nothing here waits or reads a clock.
+import addr { Addr }
+import ./addresses { NameLimit, is_counted }
 import ./guests { Name, PhoneId, Roster, Seat, Token, has_joined }
 import ./lineup { Lineup, keeps_votes }
 import ./listening { is_fair_change }
@@ -15,6 +17,11 @@ pub type Party { roster: Roster, pub readonly lineup: Frozen<Lineup> }
 
   // A request that's refused changes nothing.
   claim every method { succeeds or identical(self, old self) }
+
+  // A name counts against its address for the whole party.
+  claim every pub method except [carry_out] {
+    identical(@roster.used_names, old @roster.used_names)
+  }
 
   // A guest's time, and their songs, stay under their name. A seat only goes to another name once
   // its guest has left, it has no songs, and there's no seat that hasn't been used.
@@ -54,7 +61,11 @@ spec fn stays(before: Roster, after: Roster, guest: Seat) -> Bool {
     })
 }
 
-pub fn Party.new() -> Party { Party { roster: Roster(), lineup: Frozen.of(Lineup()) } }
+pub fn Party.new(names_per_address: NameLimit) -> Party {
+  claim result.roster.used_names.limit == names_per_address
+
+  Party { roster: Roster(names_per_address), lineup: Frozen.of(Lineup()) }
+}
 
 fn Party.seat_of(self, phone: PhoneId) -> Seat {
   @roster.seat_of(phone) else fail Refusal.not_joined
@@ -66,6 +77,7 @@ pub fn Party.has_phone(self, phone: PhoneId) -> Bool { @roster.seat_of(phone) is
 pub fn Party.carry_out(
   edit self,
   phone: PhoneId,
+  address: Addr,
   change: Change,
   new_token: Token,
   now: Int,
@@ -103,6 +115,13 @@ pub fn Party.carry_out(
     every seat: Seat {
       if roster.holder(seat) == visible.key(name) { succeeds == (roster.token_of(seat) is none) }
     }
+  }
+
+  // Every join counts against the address that it came from, and no other request does.
+  claim if succeeds and change is :join(name) {
+    is_counted(roster.used_names, @roster.used_names, address, visible.key(name))
+  } else {
+    identical(@roster.used_names, roster.used_names)
   }
 
   // The only other way to speak for a guest is to give their token.
@@ -161,7 +180,7 @@ pub fn Party.carry_out(
 
   match change {
     :join(name) => {
-      @join(phone, name, new_token)
+      @join(phone, address, name, new_token)
       return "ok {new_token}"
     }
     :resume(token) => return "ok {@roster.resume(phone, token)}"
@@ -174,8 +193,8 @@ pub fn Party.carry_out(
   "ok"
 }
 
-fn Party.join(edit self, phone: PhoneId, name: Name, token: Token) {
-  @roster.join(phone, name, token, @lineup.best_spare(@roster.vacated()))
+fn Party.join(edit self, phone: PhoneId, address: Addr, name: Name, token: Token) {
+  @roster.join(phone, address, name, token, @lineup.best_spare(@roster.vacated()))
 }
 
 pub fn Party.disconnect(edit self, phone: PhoneId, now: Int) {

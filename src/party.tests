@@ -4,10 +4,15 @@ const ann = PhoneId(1)
 const bob = PhoneId(2)
 const minute = 60_000
 
+// Each phone has an address of its own.
+fn Party.arrive(edit self, phone: PhoneId, name: Name, token: Token) {
+  @join(phone, :v4(u32(Int(phone))), name, token)
+}
+
 fn party_of_two() -> Party {
-  var party = Party()
-  party.join(ann, "ann", "ann's token")
-  party.join(bob, "bob", "bob's token")
+  var party = Party(names_per_address: 3)
+  party.arrive(ann, "ann", "ann's token")
+  party.arrive(bob, "bob", "bob's token")
   party
 }
 
@@ -42,37 +47,37 @@ test "leaving and joining again doesn't wipe out a guest's time" {
   party.add_songs(bob, "b1 b2 b3")
   party.advance(20 * minute)
   party.leave(ann)
-  party.join(ann, "ANN", "new token")
+  party.arrive(ann, "ANN", "new token")
   party.add_songs(ann, "a3")
   expect party.titles() == "a2 b1 b2 a3 b3"
 }
 
 test "at a full party, a newcomer gets a vacated seat, but never another guest's songs" {
   var party = party_of_two()
-  for i in 2..max_guests { party.join(PhoneId(100 + i), "guest{i}", "token{i}") }
+  for i in 2..max_guests { party.arrive(PhoneId(100 + i), "guest{i}", "token{i}") }
   party.add_songs(ann, "a1")
   party.leave(ann)
-  expect party.join(PhoneId(3), "cat", "cat's token") fails :party_full
+  expect party.arrive(PhoneId(3), "cat", "cat's token") fails :party_full
 
   party.leave(bob)
-  party.join(PhoneId(3), "cat", "cat's token")
+  party.arrive(PhoneId(3), "cat", "cat's token")
   expect party.withdraw(PhoneId(3), 1, 0) fails :not_yours
 }
 
 // This is where fairness stops, as README.md says. NOTES.md asks whether it should.
 test "a phone that takes a new name for each song can play on while everyone else waits" {
-  var party = Party()
+  var party = Party(names_per_address: 3)
   for guest in 0..5 {
-    party.join(PhoneId(100 + guest), "guest{guest}", "token{guest}")
+    party.arrive(PhoneId(100 + guest), "guest{guest}", "token{guest}")
     party.add_songs(PhoneId(100 + guest), "a b c d e f g h i j")
   }
 
-  party.join(ann, "ann0", "token")
+  party.arrive(ann, "ann0", "token")
   party.add_songs(ann, "mine")
   while party.lineup.songs[1].credits.title != "mine" { party.finish_song() }
   for name in 1..=30 {
     party.leave(ann)
-    party.join(ann, "ann{name}", "token")
+    party.arrive(ann, "ann{name}", "token")
     party.add_songs(ann, "mine")
     party.finish_song()
     expect party.titles().starts_with("mine mine")

@@ -11,22 +11,28 @@ import ./wire
 
 type Run {
   rng: random.Rng,
-  party: Party = Party(),
-  model: PartyModel = PartyModel {},
+  party: Party,
+  model: PartyModel,
   watcher: Mirror = Mirror(),
   now: Int = 0,
   tokens: List<Text> = ["guess"],  // every one that a join was offered, so some have ended
   replies: Set<Text> = Set(),      // the kinds that there have been
 }
 
-fn Run.send(edit self, phone: Int, ask: Ask) {
+fn Run.send(edit self, phone: Int, address: Int, ask: Ask) {
   :change(change) = requests.parse(ask.line()) else panic("every line here asks for a change")
   new_token = if ask is :join(_, token) { token } else { "unused" }
-  reply = @party.carry_out(PhoneId(phone), change, new_token, @now) catch Refusal(refusal) {
+  reply = @party.carry_out(
+    PhoneId(phone),
+    :v4(u32(address)),
+    change,
+    new_token,
+    @now,
+  ) catch Refusal(refusal) {
     "error {refusal.name}"
   }
 
-  expect reply == @model.reply(phone, ask, @now)
+  expect reply == @model.reply(phone, address, ask, @now)
   @replies.add(if reply.starts_with("ok") { "ok {ask.line().cut(' ').0}" } else { reply })
 }
 
@@ -65,15 +71,23 @@ fn Run.take_step(edit self) {
     }
     else => {
       ask = @draw_ask(phone)
-      @send(phone, ask)
+      @send(phone, phone % 4, ask)  // Some phones share an address.
     }
   }
 }
 
 // The bystanders take up seats, and do nothing else. Returns the kinds of reply that were given.
-fn play_party(seed: u32, bystanders: Int) -> Set<Text> {
-  var run = Run { rng: random.new(seed) }
-  for i in 0..bystanders { run.send(100 + i, :join("bystander{i}", "secret{i}")) }
+fn play_party(seed: u32, bystanders: Int, names_per_address: Int = 5) -> Set<Text> {
+  var run = Run {
+    rng: random.new(seed),
+    party: Party(names_per_address),
+    model: PartyModel { names_per_address },
+  }
+
+  for i in 0..bystanders {
+    run.send(100 + i, 100 + i, :join("bystander{i}", "secret{i}"))
+  }
+
   for version in 1..=200 {
     before = run.party.lineup
     run.take_step()
@@ -91,12 +105,18 @@ test "so does one where five names share the last three seats" (seed: u32) {
   _ = play_party(seed, bystanders: 197)
 }
 
+test "so does one where an address may use fewer than the five names" (seed: u32) {
+  _ = play_party(seed, bystanders: [0, 197][seed % 2], names_per_address: 1 + seed % 3)
+}
+
 test "the random parties have each request accepted, and refused for each common reason" {
   var replies = Set<Text>()
   for seed in 0..3 { replies.add_all(play_party(u32(seed), bystanders: 197)) }
+  replies.add_all(play_party(0, bystanders: 197, names_per_address: 1))
 
   accepted = "join resume leave add withdraw vote unvote"
-  refused = "name_taken party_full already_joined bad_token not_joined no_such_song not_yours"
+  refused = "name_taken party_full too_many_names already_joined bad_token "
+    + "not_joined no_such_song not_yours"
   for word in accepted.words() { expect replies.has("ok {word}") }
   for word in refused.words() { expect replies.has("error {word}") }
 }

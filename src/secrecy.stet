@@ -3,8 +3,17 @@ part of party
 
 type Outcome = replied(Text) | refused(Refusal)
 
-fn Party.outcome(edit self, phone: PhoneId, change: Change, new_token: Token, now: Int) -> Outcome {
-  :replied(@carry_out(phone, change, new_token, now) catch refusal { return :refused(refusal) })
+fn Party.outcome(
+  edit self,
+  phone: PhoneId,
+  address: Addr,
+  change: Change,
+  new_token: Token,
+  now: Int,
+) -> Outcome {
+  :replied(@carry_out(phone, address, change, new_token, now) catch refusal {
+    return :refused(refusal)
+  })
 }
 
 spec fn look_alike(one: Party, other: Party) -> Bool {
@@ -21,6 +30,7 @@ pub fn keeps_tokens_secret(
   edit one: Party,
   edit other: Party,
   phone: PhoneId,
+  address: Addr,
   change: Change,
   new_token: Token,
   now: Int,
@@ -32,10 +42,10 @@ pub fn keeps_tokens_secret(
 
   // The proof is slow unless it takes joining and leaving by themselves.
   match change {
-    :join(name) => agree_on_join(edit one, edit other, phone, name, new_token, now)
-    :leave => agree_on_leave(edit one, edit other, phone, new_token, now)
-    else =>
-      one.outcome(phone, change, new_token, now) == other.outcome(phone, change, new_token, now)
+    :join(name) => agree_on_join(edit one, edit other, phone, address, name, new_token, now)
+    :leave => agree_on_leave(edit one, edit other, phone, address, new_token, now)
+    else => one.outcome(phone, address, change, new_token, now)
+      == other.outcome(phone, address, change, new_token, now)
   }
 }
 
@@ -43,6 +53,7 @@ fn agree_on_join(
   edit one: Party,
   edit other: Party,
   phone: PhoneId,
+  address: Addr,
   name: Name,
   token: Token,
   now: Int,
@@ -51,18 +62,21 @@ fn agree_on_join(
   claim result and look_alike(one, other)
 
   proof guests.tokens_decide_nothing(one.roster, other.roster)
-  one.outcome(phone, :join(name), token, now) == other.outcome(phone, :join(name), token, now)
+  one.outcome(phone, address, :join(name), token, now)
+    == other.outcome(phone, address, :join(name), token, now)
 }
 
 fn agree_on_leave(
   edit one: Party,
   edit other: Party,
   phone: PhoneId,
+  address: Addr,
   token: Token,
   now: Int,
 ) -> Bool {
   proved require look_alike(one, other)
   claim result and look_alike(one, other)
 
-  one.outcome(phone, :leave, token, now) == other.outcome(phone, :leave, token, now)
+  one.outcome(phone, address, :leave, token, now)
+    == other.outcome(phone, address, :leave, token, now)
 }

@@ -2,6 +2,7 @@
 // so if it fails or panics, the party stays as it was and the other connections carry on.
 import shared_state { Queue, SharedState, Visitor }
 import tasks
+import ./addresses { NameLimit }
 import ./guests { PhoneId }
 import ./lineup { Lineup }
 import ./party { Party }
@@ -26,9 +27,9 @@ pub type State {
 
 fn State.visit_tables(edit self, edit visitor: Visitor) { @recent.visit(edit visitor) }
 
-pub fn new() -> SharedState<State> {
+pub fn new(names_per_address: NameLimit) -> SharedState<State> {
   shared_state.new(
-    State { party: Frozen.of(Party()), opened: Clock.monotonic() },
+    State { party: Frozen.of(Party(names_per_address)), opened: Clock.monotonic() },
     State.visit_tables,
   )
 }

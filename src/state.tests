@@ -4,20 +4,20 @@ import ./songs { Track }
 
 const ann = PhoneId(1)
 
-with Shared = new()
+with Shared = new(names_per_address: 3)
 
 fn start_party() {
-  _ = change((party, now) => party.carry_out(ann, :join("ann"), "token", now))
+  _ = change((party, now) => party.carry_out(ann, :v4(1), :join("ann"), "token", now))
   for title in ["a", "b", "c", "d"] {
     track = Track { artist: title, title, length: 60_000 }
-    _ = change((party, now) => party.carry_out(ann, :add(track), "", now))
+    _ = change((party, now) => party.carry_out(ann, :v4(1), :add(track), "", now))
   }
 }
 
 // Each of these changes swaps the last two songs.
 fn make_changes(count: Int) {
   for i in 0..count {
-    _ = change((party, now) => party.carry_out(ann, :vote(4, i % 2 == 0), "", now))
+    _ = change((party, now) => party.carry_out(ann, :v4(1), :vote(4, i % 2 == 0), "", now))
   }
 }
 
@@ -55,7 +55,7 @@ test "a phone that has missed more than are kept is sent the whole queue" {
 test "a refused request makes no update" {
   start_party()
   expect change(
-    (party, now) => party.carry_out(PhoneId(2), :withdraw(1), "", now)
+    (party, now) => party.carry_out(PhoneId(2), :v4(2), :withdraw(1), "", now)
   ) fails :not_joined
   expect version() == 4
 }

@@ -1,5 +1,6 @@
 // Handles one connection: it carries out each line, and keeps the phone's copy of the queue
 // current.
+import addr { Addr }
 import codec
 import net
 import rate_limit { Bucket, BucketLimit }
@@ -28,7 +29,7 @@ pub const options: listener.Options = listener.Options {
 
 // `seen` is the version of the phone's copy, if it's watching. However the connection ends, its
 // Phone is dropped, and that runs the cleanup.
-unique type Phone { id: PhoneId, seen: Int? = none } cleanup disconnect(id)
+unique type Phone { id: PhoneId, address: Addr, seen: Int? = none } cleanup disconnect(id)
 
 fn disconnect(phone: PhoneId) {
   // Any number of phones can hang up at once, and nothing paces that, so it has to be cheap.
@@ -38,7 +39,8 @@ fn disconnect(phone: PhoneId) {
 }
 
 pub fn handle_connection(edit connection: listener.Connection) {
-  var phone = Phone { id: PhoneId(Random.below(1 << 62)) }
+  address = connection.address() else fail listener.EndReason.closed
+  var phone = Phone { id: PhoneId(Random.below(1 << 62)), address }
   var allowance = Bucket.full(pace, Clock.monotonic())
   loop {
     phone.catch_up(edit connection)
@@ -85,14 +87,14 @@ fn Phone.idle_timeout(self) -> Duration {
 // Returns the line that ends the reply.
 fn Phone.run(edit self, edit connection: listener.Connection, request: Request) -> Text {
   // A request is carried out as it was sent, for this connection and no other.
-  claim before Party.carry_out(_, phone, change, _, _) {
-    phone == old @id and request == :change(change)
+  claim before Party.carry_out(_, phone, address, change, _, _) {
+    phone == old @id and address == old @address and request == :change(change)
   }
 
   match request {
     :change(change) => {
       new_token = codec.hex(Random.bytes(16))
-      state.change((party, now) => party.carry_out(@id, change, new_token, now))
+      state.change((party, now) => party.carry_out(@id, @address, change, new_token, now))
     }
     :watch => {
       @seen = send_news(edit connection, none)

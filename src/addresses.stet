@@ -1,0 +1,35 @@
+// The names that each address has joined under. The server can't tell people apart, so limiting
+// these is what stops one phone from being any number of guests.
+import addr { Addr }
+
+pub type NameLimit = Int where it >= 1
+
+// A name is kept as its key, since its seat may go to someone else. The sets are shared, since a
+// new name copies the whole map.
+pub type UsedNames { pub readonly limit: NameLimit, keys: Map<Addr, Frozen<Set<Text>>> = Map() }
+  // No address joins under more names than the limit.
+  claim every address: Addr { @count(address) <= @limit }
+
+pub fn UsedNames.new(limit: NameLimit) -> UsedNames { UsedNames { limit } }
+
+pub fn UsedNames.count(self, address: Addr) -> Size { @keys.get(address)?.value.size else 0 }
+
+pub fn UsedNames.has(self, address: Addr, key: Text) -> Bool {
+  @keys.get(address) is some(keys) and keys.has(key)
+}
+
+// Whether this name now counts against this address, just once, and nothing else has changed.
+pub spec fn is_counted(before: UsedNames, after: UsedNames, address: Addr, key: Text) -> Bool {
+  after.limit == before.limit and every it: Addr {
+    spec is_new = it == address and not before.has(it, key)
+    after.count(it) == before.count(it) + (if is_new { 1 } else { 0 }) and every name: Text {
+      after.has(it, name) == (before.has(it, name) or (is_new and name == key))
+    }
+  }
+}
+
+pub fn UsedNames.add(edit self, address: Addr, key: Text) {
+  claim if succeeds { is_counted(old self, self, address, key) }
+
+  @keys.get_or_insert(address, Frozen.of(Set())).edit_value(keys => _ = keys.add(key))
+}
