@@ -19,11 +19,6 @@
 - **May a vote shift other guests' start times?** We let it. If it brings a longer song forward, that
   guest's later turns come later, as fairness demands. The other songs keep their order.
 - **Does leaving withdraw the song announced as next?** We say no. Its guest can withdraw it first.
-- **What stops one person from joining under several names?** Nothing, as the spec has no accounts or
-  host. Each name gets a share and a seat, and anyone who can reach the port may join. Someone who
-  takes a new name for each song can keep everyone else waiting. One phone can also take all 200
-  seats at once, and they stay taken for an hour after it hangs up. A limit on names for each address
-  would stop both, but would also limit guests who share an address.
 - **Should a name be kept for a guest who has left?** Today anyone may join under it, and can then
   withdraw that guest's playing or next song. The alternative is to need the old token to come back.
 - **Should a newcomer to a reused seat start afresh?** Today they take on its last guest's time, so
@@ -46,6 +41,7 @@
    apart from catching up with me.
 9. A request acts only for its own guest, and one that's refused changes nothing.
 10. Nobody is told another guest's token.
+11. No address joins under more names than the limit.
 
 ## Other rules
 - A song that's added to an empty queue starts at once, and each song ends at the length it was given.
@@ -55,6 +51,7 @@
 - Names and artists match whatever their capitals, and artists whatever the spaces between words.
   Invisible characters count for nothing, but look-alike letters from two alphabets still differ.
 - An artist can't contain `|`. No name, artist or title may be blank or have a control character.
+- A name counts against each address that joins under it. Each IPv6 address counts by itself.
 - A dropped connection isn't leaving. A guest has left after an hour with no phone connected.
 - Leaving ends the token and frees the name. Whoever joins under it next has that guest's time, and
   their announced songs.

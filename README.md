@@ -22,6 +22,11 @@ the lines marked `>`. Your token and times will differ.
     song 2 170000 ann 209 0 Queen | Don't Stop Me Now
     ok 9000
 
+An address, whatever its port, may join under three different names in a whole party, counting those
+that have left. A fourth gets `error too_many_names`, unless there's another reason to refuse it.
+`resume` is never limited or counted. If guests share an address, set another limit, from 1 up, with
+`--names-per-address N`.
+
 ## How the queue is ordered
 The first song is playing, and the second is announced as next. Those two stay put. Each later turn
 goes to the guest who will have had the least playing time by then, and they play their song with
@@ -35,10 +40,9 @@ the most votes, or their oldest in a tie.
   having had at least as much as the guest in the queue who has had the least.
 
 ## Where fairness stops
-- **It holds between names, and not between people.** Each name gets a share, and nothing ties a name
-  to a person. A new name starts level with whoever has had the least, which may be the same person's
-  last name. So one phone that leaves and joins under a new name for each song can play song after
-  song while everyone else waits.
+- **It holds between names, and not between people.** Each name gets a share, and the server can't
+  tell people apart. It only limits the names that an address may use, so one person can still have
+  three shares, or more with more addresses.
 - **It protects a guest only while they have a song waiting** behind the one that's playing. Someone
   who adds each song just as their last one plays has none when the next is chosen, and can fall
   behind without limit. A latecomer then starts level with them.
@@ -116,11 +120,14 @@ A guest here means a name. The proofs are about calls that return, so they don't
 - A request acts for the guest that its own connection speaks for. It leaves every other guest's
   songs, time, votes, token and connections as they were, though their songs may move.
 - A connection comes to speak for a guest only by joining under a free name, or by giving their token.
+- No address joins under more names than the limit. Each join that's accepted counts its name against
+  its address, once and for good, and nothing else counts.
 - A request that's refused changes nothing. `resume`, `add`, `withdraw`, `vote`, `unvote` and `leave`
   are accepted exactly when they should be. That a new name gets a seat if there's room is only tested.
-- A guest who has left can come back under their name, and has the time that they had, plus what has
-  been heard of their announced songs. The exception is if their seat has gone to a newcomer, which
-  needs all 200 to have been used, and none of their songs to be in the queue.
+- A guest who has left can come back under their name, from an address that has used it or has a
+  name to spare. They have the time that they had, plus what has been heard of their announced songs.
+  The exception is if their seat has gone to a newcomer, which needs all 200 to have been used, and
+  none of their songs to be in the queue.
 - A guest who doesn't ask to leave stays until an hour after their last connection dropped.
 - A request that changes the party would get the same reply, and leave the same queue, if the guests
   had other tokens, unless it gives one of them. That says nothing of timing, or of guessing one.
@@ -128,7 +135,8 @@ A guest here means a name. The proofs are about calls that return, so they don't
 ## What's only tested
 As well as what's named above: parsing, matching names, ranking by votes, keeping artists apart, breaking ties, which
 spare seat a newcomer gets, that an update has the fewest moves, that the party is given the right time,
-that songs end and absent guests leave promptly, and the pace and time limits on connections. Each
+address and limit on names, which reason a refusal gives, that songs end and absent guests leave
+promptly, and the pace and time limits on connections. Each
 connection is told apart by a random 62-bit number, which is assumed to be its own. When a song ends,
 it's checked at run time that the clock hasn't gone back past its start.
 

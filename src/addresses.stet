@@ -1,6 +1,7 @@
 // The names that each address has joined under. The server can't tell people apart, so limiting
 // these is what stops one phone from being any number of guests.
 import addr { Addr }
+import ./refusal { Refusal }
 
 pub type NameLimit = Int where it >= 1
 
@@ -12,10 +13,14 @@ pub type UsedNames { pub readonly limit: NameLimit, keys: Map<Addr, Frozen<Set<T
 
 pub fn UsedNames.new(limit: NameLimit) -> UsedNames { UsedNames { limit } }
 
-pub fn UsedNames.count(self, address: Addr) -> Size { @keys.get(address)?.value.size else 0 }
+fn UsedNames.count(self, address: Addr) -> Size { @keys.get(address)?.value.size else 0 }
 
-pub fn UsedNames.has(self, address: Addr, key: Text) -> Bool {
+fn UsedNames.has(self, address: Addr, key: Text) -> Bool {
   @keys.get(address) is some(keys) and keys.has(key)
+}
+
+pub spec fn UsedNames.allows(self, address: Addr, key: Text) -> Bool {
+  @has(address, key) or @count(address) < @limit
 }
 
 // Whether this name now counts against this address, just once, and nothing else has changed.
@@ -29,7 +34,9 @@ pub spec fn is_counted(before: UsedNames, after: UsedNames, address: Addr, key: 
 }
 
 pub fn UsedNames.add(edit self, address: Addr, key: Text) {
-  claim if succeeds { is_counted(old self, self, address, key) }
+  claim succeeds == (old self).allows(address, key)
+  claim if succeeds { is_counted(old self, self, address, key) } else { identical(self, old self) }
 
+  if @count(address) >= @limit and not @has(address, key) { fail Refusal.too_many_names }
   @keys.get_or_insert(address, Frozen.of(Set())).edit_value(keys => _ = keys.add(key))
 }

@@ -176,10 +176,10 @@ pub fn Roster.join(
       or (seat == spare and every it: Seat { (old self).holder(it) is not none })
   }
 
-  // A guest who has left can come back for as long as their seat is kept.
+  // A guest who has left can come back for as long as their seat is kept, if the address may.
   claim every seat: Seat {
     if (old self).holder(seat) == key and (old self).seat_of(phone) is none {
-      succeeds == ((old self).token_of(seat) is none)
+      succeeds == ((old self).token_of(seat) is none and (old @used_names).allows(address, key))
     }
   }
 
@@ -190,6 +190,8 @@ pub fn Roster.join(
   own_seat = @guests.find_where(other => other.name_key == guest.name_key)
   seat: Seat = own_seat else Seat.of(@guests.size) else spare else fail Refusal.party_full
   if @guests.get(seat) is some(last) and last.token is not none { fail Refusal.name_taken }
+
+  // This is the last thing that can refuse, so a refused join isn't counted.
   @used_names.edit_value(names => names.add(address, guest.name_key))
   @phones[phone] = seat
   if seat == @guests.size { @guests.push(guest) } else { @guests[seat] = guest }

@@ -4,8 +4,9 @@ import tasks
 import server/scenarios { checkpoint, close, send_sigterm, wait, write_bytes, write_bytes_until }
 import ./mirror { Mirror }
 
-fn with_server(scenario: fn()) {
-  scenarios.run(main, settings: ["--listen", "127.0.0.1:8090"], scenario)
+fn with_server(options: Str = "", scenario: fn()) {
+  arguments = "--listen 127.0.0.1:8090 {options}"
+  scenarios.run(main, settings: arguments.words().list(), scenario)
 }
 
 // Sends text on the named connection, which stays open, and returns what arrives within a second.
@@ -50,6 +51,14 @@ test "of the phones that ask for a name at once, one gets it" with scenarios {
     replies = simulate(only: [], () => tasks.map_index(3, i => send("phone-{i}", "join ann\n")))
     expect replies.count(reply => reply.starts_with("ok ")) == 1
     expect replies.count(reply => reply == "error name_taken\n") == 2
+  })
+}
+
+test "of the names that one address asks for at once, it gets three" with scenarios {
+  with_server(() => {
+    replies = simulate(only: [], () => tasks.map_index(5, i => send("phone-{i}", "join g{i}\n")))
+    expect replies.count(reply => reply.starts_with("ok ")) == 3
+    expect replies.count(reply => reply == "error too_many_names\n") == 2
   })
 }
 
@@ -222,7 +231,7 @@ test "a flood of requests is slowed, and all are answered" with scenarios {
 }
 
 test "a phone that stops reading holds nobody up, and then gets the whole queue" with scenarios {
-  with_server(() => {
+  with_server("--names-per-address 10", () => {
     var phone = Mirror()
     phone.follow(send("slow", "watch\n"))
     label = "x".repeat(250)

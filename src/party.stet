@@ -113,7 +113,11 @@ pub fn Party.carry_out(
 
   claim if change is :join(name) and own_seat is none {
     every seat: Seat {
-      if roster.holder(seat) == visible.key(name) { succeeds == (roster.token_of(seat) is none) }
+      if roster.holder(seat) == visible.key(name) {
+        succeeds
+          == (roster.token_of(seat) is none
+            and roster.used_names.allows(address, visible.key(name)))
+      }
     }
   }
 

@@ -64,8 +64,7 @@ test "at a full party, a newcomer gets a vacated seat, but never another guest's
   expect party.withdraw(PhoneId(3), 1, 0) fails :not_yours
 }
 
-// This is where fairness stops, as README.md says. NOTES.md asks whether it should.
-test "a phone that takes a new name for each song can play on while everyone else waits" {
+test "a phone that takes a new name for each song plays three, and then the others have their turns" {
   var party = Party(names_per_address: 3)
   for guest in 0..5 {
     party.arrive(PhoneId(100 + guest), "guest{guest}", "token{guest}")
@@ -75,7 +74,7 @@ test "a phone that takes a new name for each song can play on while everyone els
   party.arrive(ann, "ann0", "token")
   party.add_songs(ann, "mine")
   while party.lineup.songs[1].credits.title != "mine" { party.finish_song() }
-  for name in 1..=30 {
+  for name in 1..=2 {
     party.leave(ann)
     party.arrive(ann, "ann{name}", "token")
     party.add_songs(ann, "mine")
@@ -83,5 +82,18 @@ test "a phone that takes a new name for each song can play on while everyone els
     expect party.titles().starts_with("mine mine")
   }
 
-  expect party.lineup.songs.count(song => song.credits.title != "mine") >= 40
+  party.leave(ann)
+  expect party.arrive(ann, "ann3", "token") fails :too_many_names
+  expect party.lineup.songs[2..].all(song => song.credits.title != "mine")
+}
+
+test "a name stays its address's own after its seat has gone to a newcomer" {
+  var party = Party(names_per_address: 1)
+  party.arrive(ann, "ann", "token")
+  for i in 1..max_guests { party.arrive(PhoneId(100 + i), "guest{i}", "token{i}") }
+  party.leave(ann)
+  party.arrive(bob, "bob", "token")
+  party.leave(bob)
+  expect party.arrive(ann, each("bob", "cat"), "token") fails :too_many_names
+  party.arrive(ann, "A\u{200b}nn", "token")
 }

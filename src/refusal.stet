@@ -9,6 +9,7 @@ pub type Refusal =
   | bad_token
   | name_taken
   | party_full
+  | too_many_names
   | already_joined
   | not_joined
   | too_many_songs

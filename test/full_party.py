@@ -164,7 +164,10 @@ async def party():
         phone.writer.close()
 
 
-server = subprocess.Popen([os.environ["PROGRAM"], "--listen", f"127.0.0.1:{PORT}"], stdout=subprocess.PIPE)
+server = subprocess.Popen(
+    [os.environ["PROGRAM"], "--listen", f"127.0.0.1:{PORT}", "--names-per-address", str(GUESTS)],
+    stdout=subprocess.PIPE,
+)
 try:
     assert server.stdout.readline().startswith(b"listening on")
     asyncio.run(asyncio.wait_for(party(), 600))

@@ -50,4 +50,31 @@ def an_address_has_three_names():
         assert Phone(HERE).ask("join d") == "error too_many_names"
 
 
+def only_an_accepted_join_counts():
+    with party("--names-per-address", "1"):
+        token = Phone(HERE).join("ann")
+        first, second = Phone(THERE), Phone(THERE)
+        assert first.ask("join ann") == "error name_taken"
+        first.join("bob")
+        assert first.ask("join cat") == "error already_joined"
+        assert second.ask("join ann") == "error name_taken"
+        assert second.ask("join two words") == "error bad_name"
+        assert second.ask("join cat") == "error too_many_names"
+        assert second.ask(f"resume {token}") == "ok ann"
+        assert second.ask("leave") == "ok"
+        assert second.ask("join ann") == "error too_many_names"
+
+
+def the_limit_is_a_whole_number_from_one_up():
+    for limit in ["0", "x", "-1", "1.5", ""]:
+        run = subprocess.run([*COMMAND, "--names-per-address", limit], capture_output=True, timeout=30)
+        assert run.returncode == 2, limit
+    with party("--names-per-address", "200"):
+        for seat in range(200):
+            Phone(HERE).join(f"guest{seat}")
+        assert Phone(HERE).ask("join late") == "error party_full"
+
+
 an_address_has_three_names()
+only_an_accepted_join_counts()
+the_limit_is_a_whole_number_from_one_up()
