@@ -4,9 +4,9 @@ const cat = 2
 const minute = 60_000
 
 // Adds songs as the current one begins. Each has an artist of its own.
-fn Lineup.add_songs(edit self, guest: Seat, count: Int, minutes: Int = 3) {
+fn Lineup.add_songs(edit self, guest: Seat, count: Int, length: Duration = 3m) {
   for _ in 0..count {
-    track = Track { artist: "artist {@last_id}", title: "title", length: minutes * minute }
+    track = Track { artist: "artist {@last_id}", title: "title", length: length.ms() }
     _ = @add(guest, "guest", track, @started_at)
   }
 }
@@ -56,7 +56,7 @@ test "a latecomer goes first, and then shares" {
 
 test "a latecomer doesn't wait while someone else catches up" {
   var lineup = Lineup()
-  lineup.add_songs(ann, 2, minutes: 20)
+  lineup.add_songs(ann, 2, 20m)
   lineup.add_songs(bob, 4)
   lineup.play(1)
   lineup.add_songs(cat, 2)
@@ -74,28 +74,85 @@ test "a silence doesn't let a latecomer save up time" {
 
 test "the two announced songs can put a guest forty minutes ahead, and no more" {
   var lineup = Lineup()
-  lineup.add_songs(ann, 50, minutes: 20)
-  lineup.add_songs(bob, 50, minutes: 1)
+  lineup.add_songs(ann, 50, 20m)
+  lineup.add_songs(bob, 50, 1m)
   lineup.play(2)
   expect lineup.times[ann] - lineup.times[bob] == 40 * minute
   expect lineup.turns()[..40].all(guest => guest == bob)
 }
 
-// This is where the rule about waiting guests stops. NOTES.md asks whether it should.
-test "a guest who adds each song only as their last one plays falls behind without limit" {
+test "a guest who adds each song only as their last one plays saves up no time for anyone" {
   var lineup = Lineup()
-  lineup.add_songs(bob, 1, minutes: 1)
-  lineup.add_songs(ann, 10, minutes: 20)
+  lineup.add_songs(bob, 1, 1m)
+  lineup.add_songs(ann, 10, 20m)
   for _ in 0..6 {
-    lineup.add_songs(bob, 1, minutes: 1)
+    lineup.add_songs(bob, 1, 1m)
     lineup.play(2)
   }
 
-  expect lineup.times[ann] == 120 * minute and lineup.times[bob] == 6 * minute
+  // Ann has been heard for 120 minutes and Bob for 6, and yet she has every other turn.
+  greedy = each(cat, bob)
+  lineup.add_songs(greedy, 7, 20m)
+  expect lineup.turns()[..7] == [bob, ann, greedy, ann, greedy, ann, greedy]
+}
 
-  // A latecomer starts level with him, and so plays for over two hours while Ann waits.
-  lineup.add_songs(cat, 7, minutes: 20)
-  expect lineup.turns()[..9] == [bob, ann, cat, cat, cat, cat, cat, cat, cat]
+// Ann's first two songs have played, and Bob's only one has begun.
+fn bob_playing_with_none_waiting() -> Lineup {
+  var lineup = Lineup()
+  lineup.add_songs(ann, 5, 10s)
+  lineup.add_songs(bob, 1, 2s)
+  lineup.play(2)
+  expect lineup.ids() == [6, 3, 4, 5]
+  lineup
+}
+
+test "a latecomer starts level with the guest whose song is next" {
+  var lineup = bob_playing_with_none_waiting()
+  lineup.add_songs(bob, 1, 2s)
+  expect lineup.times[bob] == 18_000
+  lineup.play(1)
+  lineup.add_songs(cat, 4, 10s)
+  expect lineup.times[bob] == 20_000 and lineup.times[cat] == 20_000
+  expect lineup.ids() == [3, 7, 8, 4, 9, 5, 10, 11]
+}
+
+test "a guest whose only song is playing is level once it has ended" {
+  var lineup = bob_playing_with_none_waiting()
+  lineup.add_songs(bob, 4, 10s)
+  expect lineup.ids() == [6, 3, 7, 4, 8, 5, 9, 10]
+}
+
+test "the level leaves out a song that hasn't ended" {
+  var lineup = Lineup()
+  lineup.add_songs(ann, 4, 100s)
+  lineup.add_songs(bob, 3, 100s)
+  expect lineup.ids() == [1, 2, 5, 6, 3, 7, 4]
+}
+
+test "an empty queue keeps the last level" {
+  var lineup = Lineup()
+  lineup.add_songs(ann, 3, 2s)
+  lineup.play(3)
+  expect lineup.level == 4_000
+  lineup.add_songs(bob, 4, 2s)
+  lineup.add_songs(ann, 1, 2s)
+  expect lineup.ids() == [4, 5, 8, 6, 7]
+}
+
+test "nobody is lowered when the level falls below their time" {
+  var lineup = Lineup()
+  lineup.add_songs(ann, 2, 20m)
+  lineup.add_songs(bob, 1, 5m)
+  lineup.play(2)
+  expect lineup.level == 0
+  lineup.add_songs(ann, 1)
+  expect lineup.times[ann] == 40 * minute
+
+  lineup.add_songs(bob, 1)
+  lineup.add_songs(cat, 1)
+  lineup.withdraw(bob, 3, lineup.started_at)
+  lineup.add_songs(ann, 1)
+  expect lineup.times[..3] == [40 * minute, 35 * minute, 40 * minute]
 }
 
 test "a guest who fills their quota takes no room from another" {
@@ -130,7 +187,7 @@ test "votes that go with a guest who has no songs move nobody else's songs" {
   }
 
   lineup.vote(cat, 5, true)
-  lineup.add_songs(bob, 1, minutes: 1)
+  lineup.add_songs(bob, 1, 1m)
   expect lineup.ids() == [1, 2, 5, 4, 6, 3]
 
   // Cat only voted for a song of Ann's, so Bob's 4 stays ahead of his 6.
@@ -166,7 +223,7 @@ test "when the next song is withdrawn, its place goes to whoever is due" {
 
 test "a song that's cut short costs only what was heard, and the next one starts" {
   var lineup = Lineup()
-  lineup.add_songs(ann, 1, minutes: 20)
+  lineup.add_songs(ann, 1, 20m)
   lineup.add_songs(bob, 2)
   lineup.add_songs(ann, 1)
   expect lineup.turns() == [ann, bob, bob, ann]
