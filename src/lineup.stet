@@ -44,6 +44,11 @@ pub type Lineup {
   // The fairness of a whole party follows from this, as src/listening.stet proves.
   claim every method except [replan] { is_fair_change(old self, self) }
 
+  // Nobody with a song in the queue is counted as more than forty minutes behind any other guest.
+  claim every song in @songs {
+    every other: Seat { @times[other] <= @times[song.guest] + 40 * 60 * 1_000 }
+  }
+
   // No guest's time is ever wiped out.
   claim every method except [replan] {
     every guest: Seat { @times[guest] >= old @times[guest] }

@@ -39,11 +39,15 @@ fn Model.arrange(edit self, fixed: Int, only: Int? = none) {
     @queue.push(best)
   }
 
-  if @queue.map(entry => @had[entry.guest]).min() is some(least) { @level = least }
+  if (@queue.get(1) else @queue.first()) is some(entry) { @level = @had[entry.guest] }
 }
 
 pub fn Model.add(edit self, guest: Int, name: Str, seconds: Int, artist: Str, now: Int) {
-  if not @queue.any(entry => entry.guest == guest) { @had[guest] = max(@had[guest], @level) }
+  own = @queue.filter(entry => entry.guest == guest)
+  if own.all(entry => entry.id == @queue[0].id) {
+    @had[guest] = max(@had[guest], @level - own.sum(entry => entry.seconds * 1_000))
+  }
+
   if @queue.is_empty() { @started_at = now }
   @last_id += 1
   @queue.push(Entry { id: @last_id, guest, name, seconds, artist })
