@@ -3,11 +3,6 @@
 ## Open questions
 - **Is a latecomer owed the time that they missed?** We say no. Otherwise someone who came two hours
   late would have the speakers to themselves. They start level with whoever has had the least.
-- **Should a guest who queues one song at a time get an equal share?** Today they may not. If they
-  have nothing waiting when the next song is chosen, it goes to someone else and stays there. So with
-  short songs they get every other turn, and fall behind without limit. They can make that up later,
-  but so can a latecomer, who starts level with them and may then have the speakers for hours.
-  The alternative is a limit on how far anyone can be behind, which would cost that guest their due.
 - **May a guest jump their turn to keep an artist's songs apart?** We say no, since the spec says
   "never" of fairness and "where it can" of artists.
 - **Should the order look ahead to keep artists apart?** Today it looks back one song. So a guest's
@@ -42,6 +37,8 @@
 9. A request acts only for its own guest, and one that's refused changes nothing.
 10. Nobody is told another guest's token.
 11. No address joins under more names than the limit.
+12. A guest with a song in the queue is never counted as more than forty minutes behind any other.
+13. Nobody's time is ever lowered.
 
 ## Other rules
 - A song that's added to an empty queue starts at once, and each song ends at the length it was given.

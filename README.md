@@ -36,16 +36,19 @@ the most votes, or their oldest in a tie.
   guests are level, the turn goes to one who has such a song, and then to the first to have arrived.
 - A vote moves only the songs of the guest who added that song. If it leaves one artist's songs
   together, the server tries to part them when a song is next added or removed.
-- Nobody saves up time while they have no songs in the queue. When they add one, they're counted as
-  having had at least as much as the guest in the queue who has had the least.
+- Nobody saves up time while they have no song waiting behind the one that's playing. When they add
+  one, their time is raised to the party's level, less the whole length of the playing song if it's
+  theirs. Nobody's time is ever lowered.
+- The level is the time had so far by the guest whose song is next, or with no next song, by the one
+  whose song is playing. A song counts once it has ended. An empty queue keeps the last level.
 
 ## Where fairness stops
 - **It holds between names, and not between people.** Each name gets a share, and the server can't
   tell people apart. It only limits the names that an address may use, so one person can still have
   three shares, or more with more addresses.
 - **It protects a guest only while they have a song waiting** behind the one that's playing. Someone
-  who adds each song just as their last one plays has none when the next is chosen, and can fall
-  behind without limit. A latecomer then starts level with them.
+  who adds each song just as their last one plays has none when the next is chosen, so with short songs
+  they may be heard far less than others. They aren't owed that time later.
 
 ## The protocol
 Requests and replies are lines of UTF-8. Each request is answered in order, with `ok …` or
@@ -88,17 +91,18 @@ A guest here means a name. The proofs are about calls that return, so they don't
 
 **Sharing the time**
 - A guest is charged for just what was heard of their songs, even one that's cut short. Their time
-  changes in one other way, when they add a song while they have none, as described above.
+  changes in one other way, when they add a song with none waiting, as described above.
   But once 200 names have been used, a newcomer begins with the time of the guest whose seat they take.
+- A guest with a song in the queue is never counted as more than forty minutes behind any other guest.
 - Beyond the two announced songs, no song is due to start while a guest who will have had less time
   has one waiting. Each new next song is chosen by the same rule.
 - However many songs a guest adds, those beyond the announced two never take them more than twenty
   minutes ahead of someone who is waiting.
 - Over any stretch of a party in which I always have a song waiting, whatever anyone does, no guest
   is heard for more than forty minutes longer than I am, plus any lead that I had over them at its
-  start. Nothing limits that lead, even over a guest who has yet to arrive. Forty minutes is two
-  announced songs. What's heard is measured by the queue's start times, a song at a time, and not at
-  the speakers.
+  start. That lead is at most forty minutes more, even over a guest who has yet to arrive. Forty
+  minutes is two announced songs. What's heard is measured by the queue's start times, a song at a
+  time, and not at the speakers.
 
 **The queue**
 - The song that's playing plays on until its length is up or it's withdrawn. The next song stays next

@@ -51,3 +51,25 @@ pub proof fn nobody_takes_over(songs: [Song], fixed: Size, times: Times, at: Siz
     or time_after(before, times, guest)
       <= time_after(before, times, songs[at].guest) + 20 * 60 * 1_000
 }
+
+// Two of the longest songs, since that many can be announced before a guest adds their own.
+pub const max_lead = 40 * 60 * 1_000
+
+// Nobody is too far ahead of a guest who has one of these songs. Nor will the first `fixed` songs
+// take anyone too far ahead of a guest who is waiting.
+pub spec fn is_within_lead(songs: [Song], fixed: Size, times: Times) -> Bool {
+  every at, song in songs {
+    every guest: Seat {
+      times[guest] <= times[song.guest] + max_lead
+        and (at == 0
+          or time_after(songs.first_items(fixed), times, guest) <= times[song.guest] + max_lead)
+    }
+  }
+}
+
+pub proof fn fair_order_is_within_lead(songs: [Song], planned: [Song], fixed: Size, times: Times) {
+  require 1 <= fixed <= 2 and is_within_lead(songs, fixed, times)
+  require is_permutation(planned, songs) and planned.first_items(fixed) == songs.first_items(fixed)
+  require is_fair(planned, fixed, times)
+  claim is_within_lead(planned, 2, times)
+}

@@ -1,8 +1,8 @@
 // The queue, and the playing time that each guest has had. Times are in milliseconds, and `now` is
 // a reading of the party's clock, which never goes back.
-import ./fairness { is_fair, without_guest }
+import ./fairness { is_fair, is_within_lead, length_for, max_lead, without_guest }
 import ./guests { Name, Seat, max_guests }
-import ./listening { heard, is_fair_change }
+import ./listening { heard, is_fair_change, is_waiting }
 import ./order { Times }
 import ./refusal { Refusal }
 import ./songs { Song, SongId, Track }
@@ -17,9 +17,9 @@ const announced = 2
 pub type Lineup {
   pub readonly songs: List<Song> = [],
   pub readonly votes: Votes = Votes(),
-  pub readonly started_at: Int = 0,  // when the first song began
+  pub readonly started_at: Int = 0,             // when the first song began
   pub readonly times: Times = [0; max_guests],  // A song is counted when it ends.
-  pub readonly level: Int = 0,  // the least time of any guest with a song, when there last was one
+  pub readonly level: Int = 0,                  // what a guest with no song waiting is raised to
   last_id: SongId = 0,
 }
   claim is_fair(@songs, announced, @times)
@@ -33,8 +33,7 @@ pub type Lineup {
       and every song in @songs { (old @songs).has(song) or song.id > old @last_id }
   }
 
-  // A guest is charged for just what was heard of their songs. `add` says how it treats a
-  // latecomer.
+  // A guest is charged for just what was heard of their songs. `add` says when it raises a time.
   claim every pub method except [add] {
     every guest: Seat {
       @times[guest] == old @times[guest] + heard(old self, self, guest)
@@ -49,14 +48,18 @@ pub type Lineup {
     every other: Seat { @times[other] <= @times[song.guest] + 40 * 60 * 1_000 }
   }
 
+  // That will still be so as the announced songs end, and for a guest who is raised to the level.
+  claim is_within_lead(@songs, announced, @times)
+  claim every guest: Seat { @times[guest] <= @level + max_lead }
+
   // No guest's time is ever wiped out.
   claim every method except [replan] {
     every guest: Seat { @times[guest] >= old @times[guest] }
   }
 
-  // The level is the least time of any guest with a song, and a silence leaves it as it was.
-  claim every song in @songs { @level <= @times[song.guest] }
-  claim @songs.is_empty() or any song in @songs { @level == @times[song.guest] }
+  // The level is the time of the guest whose song is next, or else playing. A silence keeps it.
+  claim if @songs.size >= 2 { @level == @times[@songs[1].guest] }
+  claim if @songs.size == 1 { @level == @times[@songs[0].guest] }
   claim every method { not @songs.is_empty() or @level == old @level }
 
   // The song that's playing plays on. `withdraw` and `advance` each say when they end it.
@@ -148,11 +151,12 @@ pub fn Lineup.add(edit self, guest: Seat, name: Name, track: Track, now: Int) ->
 
   claim if (old @songs).is_empty() { @started_at == now }
 
-  // Only a guest who had no songs can have their time raised, and only to the level.
+  // Only a guest who had no song waiting can have their time raised, and only to the level, less
+  // any song of theirs that's playing.
   claim every seat: Seat {
     @times[seat]
-      == if seat == guest and not (old @songs).any(song => song.guest == guest) {
-        max(old @times[seat], old @level)
+      == if seat == guest and not is_waiting(old self, guest) {
+        max(old @times[seat], old @level - length_for((old @songs).first_items(1), guest))
       } else {
         old @times[seat]
       }
@@ -162,14 +166,22 @@ pub fn Lineup.add(edit self, guest: Seat, name: Name, track: Track, now: Int) ->
     fail Refusal.too_many_songs
   }
 
-  // Nobody saves up time while they have no songs, or a latecomer would take over the speakers.
   var times = copy @times
-  times[guest] = max(times[guest], @level)
+  times[guest] = @time_on_adding(guest)
 
   if @songs.is_empty() { @started_at = now }
   @last_id += 1
   @replan(@songs + [Song(@last_id, guest, name, track)], announced, times)
   @last_id
+}
+
+// Nobody saves up time while they have no song waiting, or they could take over the speakers.
+fn Lineup.time_on_adding(self, guest: Seat) -> Int {
+  match @songs.find_last_where(song => song.guest == guest) {
+    none => max(@times[guest], @level)
+    some(0) => max(@times[guest], @level - @songs[0].length)  // They've yet to be charged for it.
+    some(_) => @times[guest]
+  }
 }
 
 fn Lineup.find(self, id: SongId) -> Size {
@@ -317,6 +329,9 @@ pub fn Lineup.advance(edit self, now: Int) {
 
 fn Lineup.end_current_song(edit self, now: Int) {
   require now >= @started_at
+  spec ended = (old @songs)[0]
+  claim is_permutation(@songs, (old @songs)[1..]) and is_permutation(@songs + [ended], old @songs)
+  claim is_fair(@songs, 1, @times) and @started_at == now
 
   song = @songs[0]
   var times = copy @times
@@ -330,13 +345,15 @@ fn Lineup.end_current_song(edit self, now: Int) {
 // Replaces the songs and the times, and reorders all but the first `fixed` songs. The lineup's
 // claims about changes hold of this method's callers.
 fn Lineup.replan(edit self, songs: [Song], fixed: Size, times: Times) {
-  require fixed <= announced
-  proved require has_own_ids(songs, @last_id)
+  require 1 <= fixed <= announced
+  proved require has_own_ids(songs, @last_id) and is_within_lead(songs, fixed, times)
+  proved require not songs.is_empty() or every guest: Seat { times[guest] <= @level + max_lead }
   spec kept = min(fixed, songs.size)
   claim is_permutation(@songs, songs) and @songs[..kept] == songs[..kept] and @times == times
   claim is_fair(@songs, fixed, @times)
 
   @songs = order.plan(songs, min(fixed, songs.size), times, @votes)
   @times = times
-  @level = songs.map(song => times[song.guest]).min() else @level
+  if (@songs.get(1) else @songs.first()) is some(song) { @level = times[song.guest] }
+  proof fairness.fair_order_is_within_lead(songs, @songs, fixed, times)
 }

@@ -1,5 +1,5 @@
 // The time that's really heard at a party. Only claims use this, and none of it runs.
-import ./fairness { is_fair, length_for }
+import ./fairness { is_fair, length_for, max_lead }
 import ./guests { Seat }
 import ./lineup { Lineup }
 
@@ -25,19 +25,30 @@ spec fn announced_for(lineup: Lineup, guest: Seat) -> Int {
 }
 
 // A guest is waiting if they have a song behind the one that's playing.
-spec fn is_waiting(lineup: Lineup, guest: Seat) -> Bool {
+pub spec fn is_waiting(lineup: Lineup, guest: Seat) -> Bool {
   any at in 1..lineup.songs.size { lineup.songs[at].guest == guest }
 }
 
-// A guest's time, or for one with no songs, the time that they'd have if they added one.
-spec fn standing(lineup: Lineup, guest: Seat) -> Int { max(lineup.times[guest], lineup.level) }
+// The level can fall when another song becomes next, but never below this, which only rises.
+spec fn least_time(lineup: Lineup) -> Int {
+  claim every song in lineup.songs { result <= lineup.times[song.guest] }
+  claim if lineup.songs.is_empty() {
+    result == lineup.level
+  } else {
+    any song in lineup.songs { result == lineup.times[song.guest] }
+  }
+
+  lineup.songs.map(song => lineup.times[song.guest]).min() else lineup.level
+}
+
+// A guest's time, or for one with no songs, the least that they could have once they add one.
+spec fn standing(lineup: Lineup, guest: Seat) -> Int {
+  max(lineup.times[guest], least_time(lineup))
+}
 
 spec fn promised(lineup: Lineup, guest: Seat) -> Int {
   standing(lineup, guest) + announced_for(lineup, guest)
 }
-
-// Two of the longest songs, since that many can be announced before a guest adds their own.
-const max_lead = 40 * 60 * 1_000
 
 // What every change has to do, for the whole party to be fair.
 pub spec fn is_fair_change(before: Lineup, after: Lineup) -> Bool {
@@ -66,6 +77,9 @@ pub proof fn nobody_outplays_a_waiting_guest(history: [Lineup], me: Seat, other:
   spec my_lead = standing(history[0], me) - standing(history[0], other)
   claim total_heard(history, other) + announced_for(history[history.size - 1], other)
     <= max(total_heard(history, me) + my_lead, 0) + 40 * 60 * 1_000
+
+  // That lead is itself at most forty minutes, even over a guest who has yet to arrive.
+  claim my_lead <= 40 * 60 * 1_000
 
   times_follow_what_is_heard(history, me, other)
 }
