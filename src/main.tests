@@ -139,6 +139,20 @@ test "a song that's added as its guest leaves from another phone isn't left behi
   })
 }
 
+test "a stranger can't withdraw the songs of a guest who has left" with scenarios {
+  says_so = each(true, false)
+  with_server(() => {
+    _ = join("ann")
+    for i in 1..=9 { _ = send("ann", "add 1000 A{i} | a{i}\n") }
+    if not says_so { close("ann") }
+    wait(61m)
+    if says_so { expect send("ann", "leave\n") == "ok\n" }
+    expect send("stranger", "join ANN\nwithdraw 5\nwithdraw 4\n")
+      == "error name_taken\nerror not_joined\nerror not_joined\n"
+    expect titles() == "a4 a5"
+  })
+}
+
 test "a guest whose phone has been gone for an hour has left" with scenarios {
   with_server(() => {
     token = join("ann")

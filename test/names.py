@@ -7,6 +7,7 @@ import contextlib
 import os
 import socket
 import subprocess
+import time
 
 PORT = int(os.environ["PORT"])
 COMMAND = [os.environ["PROGRAM"], "--listen", f"127.0.0.1:{PORT}"]
@@ -35,6 +36,13 @@ class Phone:
         word, token = self.ask(f"join {name}").split()
         assert word == "ok", (name, token)
         return token
+
+    def queue(self):
+        ids, line = [], self.ask("list")
+        while line.startswith("song "):
+            ids.append(int(line.split()[1]))
+            line = self.lines.readline()
+        return ids
 
 
 def an_address_has_three_names():
@@ -75,6 +83,25 @@ def the_limit_is_a_whole_number_from_one_up():
         assert Phone(HERE).ask("join late") == "error party_full"
 
 
+def a_name_is_taken_until_its_songs_have_ended():
+    with party():
+        ann, stranger = Phone(HERE), Phone(THERE)
+        ann.join("ann")
+        assert ann.ask("add 3 A | a1") == "ok 1"
+        assert ann.ask("add 3 B | a2") == "ok 2"
+        assert ann.ask("leave") == "ok"
+        for ids in [[1, 2], [2]]:
+            assert ann.ask("join ann") == "error name_taken"
+            assert stranger.ask("join ann") == "error name_taken"
+            assert stranger.queue() == ids
+            deadline = time.monotonic() + 30
+            while stranger.queue() == ids:
+                assert time.monotonic() < deadline
+                time.sleep(0.1)
+        stranger.join("ann")
+
+
 an_address_has_three_names()
 only_an_accepted_join_counts()
 the_limit_is_a_whole_number_from_one_up()
+a_name_is_taken_until_its_songs_have_ended()
