@@ -77,7 +77,10 @@ pub fn PartyModel.reply(edit self, phone: Int, address: Int, ask: Ask, now: Int)
 fn PartyModel.join(edit self, person: Person, address: Int) -> Text {
   var place = @people.size
   if @people.find_where(it => it.name.equals_no_case_ascii(person.name)) is some(guest) {
-    if @people[guest].is_here { return "error name_taken" }
+    if @people[guest].is_here or @music.queue.any(entry => entry.guest == guest) {
+      return "error name_taken"
+    }
+
     place = guest
   } else if @people.size == 200 {
     spare = List

@@ -33,6 +33,15 @@ pub type Party { roster: Roster, pub readonly lineup: Frozen<Lineup> }
     }
   }
 
+  // While a song is in the queue, the only token for its seat is that of the guest who added it. So
+  // nobody else can withdraw it, whatever name they take.
+  claim every method {
+    every song in old @lineup.songs {
+      @roster.token_of(song.guest) is none
+        or @roster.token_of(song.guest) == (old @roster).token_of(song.guest)
+    }
+  }
+
 spec fn Party.is_spare(self, seat: Seat) -> Bool {
   @roster.token_of(seat) is none
     and not @lineup.songs.any(song => song.guest == seat)
