@@ -1,24 +1,7 @@
 # Notes
 
 ## Open questions
-- **Is a latecomer owed the time that they missed?** We say no. Otherwise someone who came two hours
-  late would have the speakers to themselves. They start level with whoever has had the least.
-- **May a guest jump their turn to keep an artist's songs apart?** We say no, since the spec says
-  "never" of fairness and "where it can" of artists.
-- **Should the order look ahead to keep artists apart?** Today it looks back one song. So a guest's
-  waiting Cher, ABBA, ABBA play in that order, though ABBA, Cher, ABBA would part them. Looking ahead
-  would more often override votes, and the order in which songs were added.
-- **Whose are "a guest's own songs" in a vote?** We say the guest's who added the song, so anyone may
-  vote for any song. The other reading lets a guest vote only for their own. A vote can also move
-  other guests' songs later, when a song comes or goes and the artists are parted afresh.
-- **May a vote shift other guests' start times?** We let it. If it brings a longer song forward, that
-  guest's later turns come later, as fairness demands. The other songs keep their order.
-- **Does leaving withdraw the song announced as next?** We say no. Its guest can withdraw it first.
-- **Should a name be kept for a guest who has left?** Today anyone may join under it, and can then
-  withdraw that guest's playing or next song. The alternative is to need the old token to come back.
-- **Should a newcomer to a reused seat start afresh?** Today they take on its last guest's time, so
-  they can wait for songs that weren't theirs. Starting afresh would make changing names pay more.
-- **Should a party outlive the server?** The spec doesn't ask for it, so a restart begins a new one.
+None.
 
 ## Rules that must always hold
 1. Nobody's song goes ahead of mine if they've had more time than I have, however many they add. The
@@ -39,8 +22,19 @@
 11. No address joins under more names than the limit.
 12. A guest with a song in the queue is never counted as more than forty minutes behind any other.
 13. Nobody's time is ever lowered.
+14. Only the guest who added a song can withdraw it, and never someone who later takes their name.
 
 ## Other rules
+The owner has settled these:
+- A latecomer isn't owed the time that they missed.
+- Nobody jumps their turn to keep artists apart, and the order looks back only one song.
+- Anyone may vote for any song. A vote may shift start times, and may move other guests' songs later,
+  when artists are parted afresh.
+- Leaving keeps the announced songs.
+- A reused seat keeps its time.
+- A restart begins a new party.
+
+The rest:
 - A song that's added to an empty queue starts at once, and each song ends at the length it was given.
 - A guest who withdraws their song as it plays is charged for the part that was heard.
 - Each guest has one vote for each song, including their own. Repeating a vote changes nothing.
@@ -50,8 +44,8 @@
 - An artist can't contain `|`. No name, artist or title may be blank or have a control character.
 - A name counts against each address that joins under it. Each IPv6 address counts by itself.
 - A dropped connection isn't leaving. A guest has left after an hour with no phone connected.
-- Leaving ends the token and frees the name. Whoever joins under it next has that guest's time, and
-  their announced songs.
+- Leaving ends the token, so nobody can then withdraw that guest's announced songs. Once those have
+  played, whoever joins under the name has that guest's time.
 - Once 200 names have been used, a newcomer takes the place of a guest who has left and has no song
   in the queue. It's the one with the least time, and the newcomer takes on that time and their
   place in a tie.

@@ -27,6 +27,9 @@ that have left. A fourth gets `error too_many_names`, unless there's another rea
 `resume` is never limited or counted. If guests share an address, set another limit, from 1 up, with
 `--names-per-address N`.
 
+A name is taken while its guest is here, and after they leave, for as long as a song of theirs is in
+the queue.
+
 ## How the queue is ordered
 The first song is playing, and the second is announced as next. Those two stay put. Each later turn
 goes to the guest who will have had the least playing time by then, and they play their song with
@@ -128,21 +131,23 @@ A guest here means a name. The proofs are about calls that return, so they don't
   its address, once and for good, and nothing else counts.
 - A request that's refused changes nothing. `resume`, `add`, `withdraw`, `vote`, `unvote` and `leave`
   are accepted exactly when they should be. That a new name gets a seat if there's room is only tested.
-- A guest who has left can come back under their name, from an address that has used it or has a
-  name to spare. They have the time that they had, plus what has been heard of their announced songs.
-  The exception is if their seat has gone to a newcomer, which needs all 200 to have been used, and
-  none of their songs to be in the queue.
+- Only the guest who added a song can withdraw it. While it's in the queue, nobody can join under
+  their name or get their seat.
+- Once their songs have gone, a guest who has left can come back under their name, from an address
+  that has used it or has a name to spare. They have the time that they had, plus what was heard of
+  their announced songs. The exception is if their seat has gone to a newcomer, which needs all 200
+  to have been used.
 - A guest who doesn't ask to leave stays until an hour after their last connection dropped.
 - A request that changes the party would get the same reply, and leave the same queue, if the guests
   had other tokens, unless it gives one of them. That says nothing of timing, or of guessing one.
 
 ## What's only tested
-As well as what's named above: parsing, matching names, ranking by votes, keeping artists apart, breaking ties, which
-spare seat a newcomer gets, that an update has the fewest moves, that the party is given the right time,
-address and limit on names, which reason a refusal gives, that songs end and absent guests leave
-promptly, and the pace and time limits on connections. Each
-connection is told apart by a random 62-bit number, which is assumed to be its own. When a song ends,
-it's checked at run time that the clock hasn't gone back past its start.
+As well as what's named above: parsing, matching names, ranking by votes, keeping artists apart,
+breaking ties, which spare seat a newcomer gets, which reason a refusal gives, that an update has the
+fewest moves, that the party is given the right time, address and limit on names, that songs end and
+absent guests leave promptly, and the pace and time limits on connections. Each connection is told
+apart by a random 62-bit number, which is assumed to be its own. When a song ends, it's checked at run
+time that the clock hasn't gone back past its start.
 
 Random parties are played from request lines and checked against a plain model, reply by reply, and
 the whole server is run on a simulated network and a real one.
@@ -153,6 +158,7 @@ song has the same artist and length.
 ## The source
 - **order** puts songs in order, and **fairness** says what a fair order is.
 - **lineup** has the queue and the guests' times, **guests** has who is here, and **party** joins them.
+- **addresses** keeps the names that each address has used.
 - **listening** proves that a whole party is fair, and **secrecy** that tokens stay secret.
 - **moves** and **wire** turn a change into an update, which **state** keeps for the phones.
 - **talk** handles a connection, whose lines **requests** parses. **visible** compares what guests type.

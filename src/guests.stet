@@ -155,14 +155,14 @@ pub fn Roster.vacated(self) -> List<Seat> {
   seats
 }
 
-// Seats a guest. `spare` is one of the vacated seats, to use if there's no other.
+// Seats a guest. `free` has the vacated seats that may be taken, the best for a newcomer first.
 pub fn Roster.join(
   edit self,
   phone: PhoneId,
   address: Addr,
   name: Name,
   token: Token,
-  spare: Seat? = none,
+  free: [Seat] = [],
 ) {
   spec key = visible.key(name)
   claim if succeeds { has_joined(old self, self, phone, key, token) }
@@ -173,13 +173,16 @@ pub fn Roster.join(
   claim every seat: Seat {
     (old self).holder(seat) is none
       or @holder(seat) == (old self).holder(seat)
-      or (seat == spare and every it: Seat { (old self).holder(it) is not none })
+      or (seat == free.first() and every it: Seat { (old self).holder(it) is not none })
   }
 
-  // A guest who has left can come back for as long as their seat is kept, if the address may.
+  // A guest who has left can come back to their seat if it's free, and their address allows it.
   claim every seat: Seat {
     if (old self).holder(seat) == key and (old self).seat_of(phone) is none {
-      succeeds == ((old self).token_of(seat) is none and (old @used_names).allows(address, key))
+      succeeds
+        == ((old self).token_of(seat) is none
+          and free.has(seat)
+          and (old @used_names).allows(address, key))
     }
   }
 
@@ -188,8 +191,10 @@ pub fn Roster.join(
 
   // Someone who comes back gets their old seat, and with it the time that they've had.
   own_seat = @guests.find_where(other => other.name_key == guest.name_key)
-  seat: Seat = own_seat else Seat.of(@guests.size) else spare else fail Refusal.party_full
-  if @guests.get(seat) is some(last) and last.token is not none { fail Refusal.name_taken }
+  seat: Seat = own_seat else Seat.of(@guests.size) else free.first() else fail Refusal.party_full
+  if @guests.get(seat) is some(last) and (last.token is not none or not free.has(seat)) {
+    fail Refusal.name_taken
+  }
 
   // This is the last thing that can refuse, so a refused join isn't counted.
   @used_names.edit_value(names => names.add(address, guest.name_key))

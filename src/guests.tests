@@ -35,7 +35,7 @@ test "leaving signs out every phone, and frees the name" {
   roster.join(PhoneId(1), home, "ann", "old")
   _ = roster.resume(PhoneId(2), "old")
   roster.leave(0)
-  roster.join(PhoneId(3), home, "Ann", "new")
+  roster.join(PhoneId(3), home, "Ann", "new", free: roster.vacated())
   expect roster.seat_of(PhoneId(3)) == 0
   expect roster.seat_of(PhoneId(each(1, 2))) is none
   expect roster.resume(PhoneId(4), "old") fails :bad_token

@@ -149,6 +149,7 @@ pub fn Lineup.add(edit self, guest: Seat, name: Name, track: Track, now: Int) ->
     is_permutation(@songs, old @songs + [Song(result, guest, name, track)])
   }
 
+  claim every song in @songs { song.guest == guest or (old @songs).has(song) }
   claim if (old @songs).is_empty() { @started_at == now }
 
   // Only a guest who had no song waiting can have their time raised, and only to the level, less
@@ -307,10 +308,15 @@ fn Lineup.take_back_votes(edit self, voter: Seat) {
   }
 }
 
-// Picks one of these seats for a newcomer. A seat keeps its time, so that even a new name doesn't
-// always wipe that out, and the least is the fairest to someone who really is new.
-pub fn Lineup.best_spare(self, vacated: [Seat]) -> Seat? {
-  vacated.filter(seat => not @songs.any(song => song.guest == seat)).min_by(seat => @times[seat])
+// Returns those of these seats that have no songs, since whoever took one could withdraw them. A
+// seat keeps its time, so that even a new name doesn't always wipe that out. The least comes first,
+// as it's the fairest to someone who really is new.
+pub fn Lineup.free_seats(self, vacated: [Seat]) -> List<Seat> {
+  claim every seat: Seat {
+    result.has(seat) == (vacated.has(seat) and not @songs.any(song => song.guest == seat))
+  }
+
+  vacated.filter(seat => not @songs.any(song => song.guest == seat)).sorted_by(seat => @times[seat])
 }
 
 // Starts the next song if the current one is over. However late this is called, none is skipped.

@@ -35,6 +35,7 @@ pub type Party { roster: Roster, pub readonly lineup: Frozen<Lineup> }
 
   // While a song is in the queue, the only token for its seat is that of the guest who added it. So
   // nobody else can withdraw it, whatever name they take.
+  claim every song in @lineup.songs { @roster.holder(song.guest) is not none }
   claim every method {
     every song in old @lineup.songs {
       @roster.token_of(song.guest) is none
@@ -125,6 +126,7 @@ pub fn Party.carry_out(
       if roster.holder(seat) == visible.key(name) {
         succeeds
           == (roster.token_of(seat) is none
+            and not lineup.songs.any(song => song.guest == seat)
             and roster.used_names.allows(address, visible.key(name)))
       }
     }
@@ -207,7 +209,7 @@ pub fn Party.carry_out(
 }
 
 fn Party.join(edit self, phone: PhoneId, address: Addr, name: Name, token: Token) {
-  @roster.join(phone, address, name, token, @lineup.best_spare(@roster.vacated()))
+  @roster.join(phone, address, name, token, @lineup.free_seats(@roster.vacated()))
 }
 
 pub fn Party.disconnect(edit self, phone: PhoneId, now: Int) {

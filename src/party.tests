@@ -47,9 +47,13 @@ test "leaving and joining again doesn't wipe out a guest's time" {
   party.add_songs(bob, "b1 b2 b3")
   party.advance(20 * minute)
   party.leave(ann)
+  expect party.arrive(ann, "ANN", "new token") fails :name_taken
+  expect party.arrive(bob, "ANN", "new token") fails :already_joined
+
+  party.finish_song()
   party.arrive(ann, "ANN", "new token")
-  party.add_songs(ann, "a3")
-  expect party.titles() == "a2 b1 b2 a3 b3"
+  party.add_songs(ann, "a3 a4")
+  expect party.titles() == "b1 b2 a3 b3 a4"
 }
 
 test "at a full party, a newcomer gets a vacated seat, but never another guest's songs" {

@@ -62,6 +62,8 @@ fn agree_on_join(
   claim result and look_alike(one, other)
 
   proof guests.tokens_decide_nothing(one.roster, other.roster)
+  prove one.lineup.free_seats(one.roster.vacated())
+    == other.lineup.free_seats(other.roster.vacated())
   one.outcome(phone, address, :join(name), token, now)
     == other.outcome(phone, address, :join(name), token, now)
 }
