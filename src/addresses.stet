@@ -11,7 +11,13 @@ pub type UsedNames { pub readonly limit: NameLimit, keys: Map<Addr, Frozen<Set<T
   // No address joins under more names than the limit.
   claim every address: Addr { @count(address) <= @limit }
 
-pub fn UsedNames.new(limit: NameLimit) -> UsedNames { UsedNames { limit } }
+pub fn UsedNames.new(limit: NameLimit) -> UsedNames {
+  claim every address: Addr {
+    result.count(address) == 0 and every key: Text { not result.has(address, key) }
+  }
+
+  UsedNames { limit }
+}
 
 fn UsedNames.count(self, address: Addr) -> Size { @keys.get(address)?.value.size else 0 }
 
