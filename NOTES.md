@@ -8,21 +8,27 @@ None.
    exception is one that was already announced as next.
 2. A vote reorders only the songs of the guest who added that song.
 3. The song that's playing plays to its end, and the song announced as next plays next, unless its
-   guest withdraws it.
+   guest withdraws it, or a host removes it or bans them.
 4. Every phone lists the same songs in the same order, with the same start times.
-5. My song stays in the queue until it has played once, or I withdraw it or leave.
+5. My song stays in the queue until it has played once, or I withdraw it or leave, or a host removes
+   it or bans me.
 6. An artist isn't played twice running if a guest whose turn it is has something else waiting
    when the song is announced.
    Rule 2 comes first, so a vote can list two together, but the next song is always chosen afresh.
 7. I'm charged for what was heard of my songs, and nothing that another guest does changes my time.
+   A host who cuts my song short only brings that charge forward.
 8. While I have a song waiting, no other name is heard for more than forty minutes longer than mine,
    apart from catching up with me.
-9. A request acts only for its own guest, and one that's refused changes nothing.
+9. A request acts only for its own guest, apart from a host's five. One that's refused changes nothing.
 10. Nobody is told another guest's token.
 11. No address joins under more names than the limit.
 12. A guest with a song in the queue is never counted as more than forty minutes behind any other.
 13. Nobody's time is ever lowered.
 14. Only the guest who added a song can withdraw it, and never someone who later takes their name.
+15. Only a connection that has given the key can pause, play, remove, ban or unban, and the server
+    never gives the key away.
+16. A pause costs nobody any time, and no part of a song is lost or played twice.
+17. While a name is banned, it has no song or vote in the queue.
 
 ## Other rules
 The owner has settled these:
@@ -35,7 +41,8 @@ The owner has settled these:
 - A restart begins a new party.
 
 The rest:
-- A song that's added to an empty queue starts at once, and each song ends at the length it was given.
+- A song that's added to an empty queue starts at once, and each song ends at the length it was given,
+  not counting pauses.
 - A guest who withdraws their song as it plays is charged for the part that was heard.
 - Each guest has one vote for each song, including their own. Repeating a vote changes nothing.
 - The same song may be added twice, so check the queue before retrying an `add` that got no reply.
@@ -44,12 +51,17 @@ The rest:
 - An artist can't contain `|`. No name, artist or title may be blank or have a control character.
 - A name counts against each address that joins under it. Each IPv6 address counts by itself.
 - A dropped connection isn't leaving. A guest has left after an hour with no phone connected.
-- Leaving ends the token, so nobody can then withdraw that guest's announced songs. Once those have
-  played, whoever joins under the name has that guest's time.
+- Leaving ends the token, so only a host can then remove that guest's announced songs. Once those have
+  gone, whoever joins under the name has that guest's time.
 - Once 200 names have been used, a newcomer takes the place of a guest who has left and has no song
   in the queue. It's the one with the least time, and the newcomer takes on that time and their
   place in a tie.
 - A connection may send 100 requests at once, and is then slowed to 20 a second.
-- A connection that isn't a guest's or watching is closed after a minute of silence, and any is
-  closed after a minute without reading what it's sent.
+- A connection that isn't a guest's, a host's or watching is closed after a minute of silence, and any
+  is closed after a minute without reading what it's sent.
 - Once three quarters of the server's connections are in use, an address that has 16 gets no more.
+- `host` with no key counts as a wrong key, and a wrong key closes even a host's connection.
+- A host who leaves as a guest, or is banned, is still a host. A barred address may still become one.
+- If a pause comes just as a song's length is up, that song may stay at the front until `play`. Its
+  guest is charged no more than its length.
+- Only joining ties an address to a name, so a ban doesn't bar one that has only resumed with its token.
