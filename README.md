@@ -7,9 +7,9 @@ itself: the speakers watch the queue as a phone does. The party is kept in memor
     stet build
     tmp/main --listen 127.0.0.1:7700
 
-Listen on `0.0.0.0:7700` to let phones in. There's no password or encryption, so keep it to the
-party's own network. To try it, connect with any line client, such as `nc 127.0.0.1 7700`, and type
-the lines marked `>`. Your token and times will differ.
+Listen on `0.0.0.0:7700` to let phones in. Guests need no password, and nothing is encrypted, so
+keep it to the party's own network. To try it, connect with any line client, such as
+`nc 127.0.0.1 7700`, and type the lines marked `>`. Your token and times will differ.
 
     > join ann
     ok 5f0c1e7a9b3d42868a1f6c0d2e4b7a93
@@ -29,6 +29,15 @@ that have left. A fourth gets `error too_many_names`, unless there's another rea
 
 A name is taken while its guest is here, and after they leave, for as long as a song of theirs is in
 the queue.
+
+## Hosting
+Start the server with `--host-key KEY`, where KEY has 12 to 64 printable ASCII characters and no
+spaces. A connection that sends `host KEY` is a host until it closes. A wrong key, or any key when
+none was set, gets `error bad_token`. There may be several hosts. A host needn't join, isn't closed
+for silence, and if they join has an ordinary guest's share.
+
+Choose a key that's hard to guess, since a guesser can always connect again. Anyone who can list the
+server machine's processes, or listen in on the network, can read it.
 
 ## How the queue is ordered
 The first song is playing, and the second is announced as next. Those two stay put. Each later turn
@@ -66,11 +75,12 @@ which starts at 0. A phone can set its own by NOW.
 | `withdraw ID` | `ok` | Removes one of your songs, even as it plays |
 | `vote ID`, `unvote ID` | `ok` | Casts your vote for a song, or takes it back |
 | `leave` | `ok` | Removes your votes, and your songs that aren't playing or next |
+| `host KEY` | `ok` | Makes this connection a host |
 | `watch` | an update, and `ok NOW` | Sends the queue, and from then on each change to it |
 | `list` | a line for each song, and `ok NOW` | Each is `song ID START GUEST SECONDS VOTES ARTIST \| TITLE` |
 | `time` | `ok NOW` | Reads the clock |
 
-The last three work without joining. An update is some of these lines, and always an `end`. Apply
+The last four work without joining. An update is some of these lines, and always an `end`. Apply
 them in order, and redraw at the `end`. AFTER is the song that it goes behind, or 0 for the front.
 
     clear                   empty your copy, since the whole queue follows
@@ -159,7 +169,7 @@ copies them, which takes about 3 ms once 30,000 addresses have joined.
 ## The source
 - **order** puts songs in order, and **fairness** says what a fair order is.
 - **lineup** has the queue and the guests' times, **guests** has who is here, and **party** joins them.
-- **addresses** keeps the names that each address has used.
+- **addresses** keeps the names that each address has used, and **hosts** keeps the host's key.
 - **listening** proves that a whole party is fair, and **secrecy** that tokens stay secret.
 - **moves** and **wire** turn a change into an update, which **state** keeps for the phones.
 - **talk** handles a connection, whose lines **requests** parses. **visible** compares what guests type.

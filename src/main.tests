@@ -314,3 +314,39 @@ test "a shutdown doesn't wait for an idle guest" with scenarios {
     expect checkpoint().at - since.at < 1000
   })
 }
+
+const key = "open-sesame-123"
+
+// The connection called "host" has given the key, and hasn't joined.
+fn with_host(scenario: fn()) {
+  with_server("--host-key {key}", () => {
+    expect send("host", "host {key}\n") == "ok\n"
+    scenario()
+  })
+}
+
+test "a wrong key closes the connection, even a guest's or a host's" with scenarios {
+  connection = each("stranger", "ann", "host")
+  with_host(() => {
+    _ = join("ann")
+    reply = write_bytes(connection, "host open-sesame-124\nhost {key}\n", 1s)
+    expect reply.bytes() == "error bad_token\n"
+    expect reply.is_closed()
+  })
+}
+
+test "nobody is a host if no key was set" with scenarios {
+  given = each("", key)
+  with_server(() => {
+    reply = write_bytes("a", "host {given}\n", 1s)
+    expect reply.bytes() == "error bad_token\n"
+    expect reply.is_closed()
+  })
+}
+
+test "a host may stay silent, and may give the key again" with scenarios {
+  with_host(() => {
+    wait(2h)
+    expect send("host", "host {key}\nleave\n") == "ok\nerror not_joined\n"
+  })
+}

@@ -4,7 +4,7 @@ import ./guests { Name, Token }
 import ./refusal { Refusal }
 import ./songs { Label, Length, SongId, Track }
 
-pub type Request = change(Change) | watch | list | time
+pub type Request = change(Change) | host(key: Text) | watch | list | time
 
 pub type Change =
   | join(Name)
@@ -26,6 +26,7 @@ pub fn parse(line: [u8]) -> Request {
     "withdraw" => :change(:withdraw(parse_id(arguments)))
     "vote" => :change(:vote(parse_id(arguments), true))
     "unvote" => :change(:vote(parse_id(arguments), false))
+    "host" => :host(arguments)
     "watch" => without_arguments(:watch, arguments)
     "list" => without_arguments(:list, arguments)
     "time" => without_arguments(:time, arguments)

@@ -7,6 +7,7 @@ import rate_limit { Bucket, BucketLimit }
 import tasks
 import server/listener
 import ./guests { PhoneId }
+import ./hosts { Door, Host }
 import ./party { Party }
 import ./refusal { Refusal }
 import ./requests { Request }
@@ -29,7 +30,8 @@ pub const options: listener.Options = listener.Options {
 
 // `seen` is the version of the phone's copy, if it's watching. However the connection ends, its
 // Phone is dropped, and that runs the cleanup.
-unique type Phone { id: PhoneId, address: Addr, seen: Int? = none } cleanup disconnect(id)
+unique type Phone { id: PhoneId, address: Addr, seen: Int? = none, host: Host? = none }
+  cleanup disconnect(id)
 
 fn disconnect(phone: PhoneId) {
   // Any number of phones can hang up at once, and nothing paces that, so it has to be cheap.
@@ -38,7 +40,7 @@ fn disconnect(phone: PhoneId) {
   if state.current().has_phone(phone) { state.disconnect(phone) }
 }
 
-pub fn handle_connection(edit connection: listener.Connection) {
+pub fn handle_connection(edit connection: listener.Connection, door: Door) {
   address = connection.address() else fail listener.EndReason.closed
   var phone = Phone { id: PhoneId(Random.below(1 << 62)), address }
   var allowance = Bucket.full(pace, Clock.monotonic())
@@ -56,7 +58,7 @@ pub fn handle_connection(edit connection: listener.Connection) {
     ) else continue
 
     wait_for_turn(edit connection, edit allowance)
-    reply = phone.run(edit connection, requests.parse(line)) catch Refusal(refusal) {
+    reply = phone.run(edit connection, door, requests.parse(line)) catch Refusal(refusal) {
       text = "error {refusal.name}"
 
       // The client may be speaking another protocol or guessing, so its later lines mustn't run.
@@ -77,15 +79,20 @@ fn wait_for_turn(edit connection: listener.Connection, edit allowance: Bucket) {
   }
 }
 
-// A guest or a watcher may have nothing to say for hours. TCP keepalive drops a phone that has
-// gone.
+// A guest, a host or a watcher may have nothing to say for hours. TCP keepalive drops a phone that
+// has gone.
 fn Phone.idle_timeout(self) -> Duration {
-  may_stay = @seen is not none or state.current().has_phone(@id)
+  may_stay = @seen is not none or @host is not none or state.current().has_phone(@id)
   if may_stay { forever } else { options.idle_timeout }
 }
 
 // Returns the line that ends the reply.
-fn Phone.run(edit self, edit connection: listener.Connection, request: Request) -> Text {
+fn Phone.run(
+  edit self,
+  edit connection: listener.Connection,
+  door: Door,
+  request: Request,
+) -> Text {
   // A request is carried out as it was sent, for this connection and no other.
   claim before Party.carry_out(_, phone, address, change, _, _) {
     phone == old @id and address == old @address and request == :change(change)
@@ -95,6 +102,10 @@ fn Phone.run(edit self, edit connection: listener.Connection, request: Request) 
     :change(change) => {
       new_token = codec.hex(Random.bytes(16))
       state.change((party, now) => party.carry_out(@id, @address, change, new_token, now))
+    }
+    :host(key) => {
+      @host = door.admit(key)
+      "ok"
     }
     :watch => {
       @seen = send_news(edit connection, none)

@@ -1,48 +1,11 @@
 #!/usr/bin/env python3
-"""Checks who may join under which name. A scene has only one address, so this uses real sockets.
-
-PROGRAM is the server's path, and PORT is a free port.
-"""
-import contextlib
-import os
-import socket
+"""Checks who may join under which name. A scene has only one address, so this uses real sockets."""
 import subprocess
 import time
 
-PORT = int(os.environ["PORT"])
-COMMAND = [os.environ["PROGRAM"], "--listen", f"127.0.0.1:{PORT}"]
+from phones import COMMAND, Phone, party
+
 HERE, THERE = "127.0.0.2", "127.0.0.3"
-
-
-@contextlib.contextmanager
-def party(*options):
-    with subprocess.Popen([*COMMAND, *options], stdout=subprocess.PIPE) as server:
-        try:
-            assert server.stdout.readline().startswith(b"listening on")
-            yield
-        finally:
-            server.kill()
-
-
-class Phone:
-    def __init__(self, address):
-        self.lines = socket.create_connection(("127.0.0.1", PORT), 30, (address, 0)).makefile("rw")
-
-    def ask(self, request):
-        print(request, file=self.lines, flush=True)
-        return self.lines.readline().rstrip("\n")
-
-    def join(self, name):
-        word, token = self.ask(f"join {name}").split()
-        assert word == "ok", (name, token)
-        return token
-
-    def queue(self):
-        ids, line = [], self.ask("list")
-        while line.startswith("song "):
-            ids.append(int(line.split()[1]))
-            line = self.lines.readline()
-        return ids
 
 
 def an_address_has_three_names():
