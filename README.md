@@ -36,6 +36,12 @@ spaces. A connection that sends `host KEY` is a host until it closes. A wrong ke
 none was set, gets `error bad_token`. There may be several hosts. A host needn't join, isn't closed
 for silence, and if they join has an ordinary guest's share.
 
+- **`pause`** stops the music until **`play`**, even if the queue is empty or every host disconnects.
+  No song ends meanwhile, but every request still works, and an absent guest's hour still runs.
+
+Each gets `ok`, or `error not_host` if it's well formed and isn't from a host. Repeating one changes
+nothing.
+
 Choose a key that's hard to guess, since a guesser can always connect again. Anyone who can list the
 server machine's processes, or listen in on the network, can read it.
 
@@ -76,12 +82,13 @@ which starts at 0. A phone can set its own by NOW.
 | `vote ID`, `unvote ID` | `ok` | Casts your vote for a song, or takes it back |
 | `leave` | `ok` | Removes your votes, and your songs that aren't playing or next |
 | `host KEY` | `ok` | Makes this connection a host |
+| `pause`, `play` | `ok` | Stops the music, or starts it again |
 | `watch` | an update, and `ok NOW` | Sends the queue, and from then on each change to it |
 | `list` | a line for each song, and `ok NOW` | Each is `song ID START GUEST SECONDS VOTES ARTIST \| TITLE` |
 | `time` | `ok NOW` | Reads the clock |
 
-The last four work without joining. An update is some of these lines, and always an `end`. Apply
-them in order, and redraw at the `end`. AFTER is the song that it goes behind, or 0 for the front.
+Those from `host` on work without joining. An update is some of these lines, and always an `end`.
+Apply them in order, and redraw at the `end`. AFTER is the song that it goes behind, or 0 for the front.
 
     clear                   empty your copy, since the whole queue follows
     add ID AFTER GUEST SECONDS VOTES ARTIST | TITLE
@@ -89,6 +96,11 @@ them in order, and redraw at the `end`. AFTER is the song that it goes behind, o
     drop ID
     votes ID VOTES
     end VERSION START       the first song began at START, and each other starts as the one before ends
+
+`pause` and `play` each send an update. During a pause, every update ends `end VERSION START paused AT`,
+and `list` ends `ok NOW paused AT`. AT is when the pause began, and AT less START is how much of the
+first song has been heard. A song that comes to the front meanwhile has START equal to AT. `play` makes
+START later by the pause's length.
 
 Copies with the same VERSION are the same. A phone that falls far behind gets a `clear` in place of
 the updates that it missed.
@@ -170,6 +182,7 @@ copies them, which takes about 3 ms once 30,000 addresses have joined.
 - **order** puts songs in order, and **fairness** says what a fair order is.
 - **lineup** has the queue and the guests' times, **guests** has who is here, and **party** joins them.
 - **addresses** keeps the names that each address has used, and **hosts** keeps the host's key.
+- **hosting** has what a host may do to the party.
 - **listening** proves that a whole party is fair, and **secrecy** that tokens stay secret.
 - **moves** and **wire** turn a change into an update, which **state** keeps for the phones.
 - **talk** handles a connection, whose lines **requests** parses. **visible** compares what guests type.

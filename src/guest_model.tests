@@ -23,6 +23,15 @@ pub fn Ask.line(self) -> Text {
   }
 }
 
+pub type HostAsk = pause | play
+
+pub fn HostAsk.line(self) -> Text {
+  match self {
+    :pause => "pause"
+    :play => "play"
+  }
+}
+
 // `last_seen` is when one of their phones last dropped its connection.
 pub data Person {
   name: Text,
@@ -69,6 +78,15 @@ pub fn PartyModel.reply(edit self, phone: Int, address: Int, ask: Ask, now: Int)
       at = @music.queue.find_where(entry => entry.id == id) else return "error no_such_song"
       @music.vote(guest, at, is_for)
     }
+  }
+
+  "ok"
+}
+
+pub fn PartyModel.reply_to_host(edit self, ask: HostAsk, now: Int) -> Text {
+  match ask {
+    :pause => @music.pause(now)
+    :play => @music.play(now)
   }
 
   "ok"
@@ -122,7 +140,8 @@ pub fn PartyModel.hang_up(edit self, phone: Int, now: Int) {
 // Lets songs end and absent guests leave, in the order that they would.
 pub fn PartyModel.wait_until(edit self, time: Int) {
   loop {
-    song_ends = @music.queue.first().map(entry => @music.started_at + entry.seconds * 1_000)
+    playing = if @music.paused_at is none { @music.queue.first() } else { none }
+    song_ends = playing.map(entry => @music.started_at + entry.seconds * 1_000)
     absent = List
       .filled_by(@people.size, guest => guest)
       .filter(guest => @people[guest].is_here and @people[guest].phones.is_empty())

@@ -17,7 +17,8 @@ const announced = 2
 pub type Lineup {
   pub readonly songs: List<Song> = [],
   pub readonly votes: Votes = Votes(),
-  pub readonly started_at: Int = 0,             // when the first song began
+  pub readonly started_at: Int = 0,             // when the first song began, plus its pauses
+  pub readonly paused_at: Int? = none,          // when the pause began, during one
   pub readonly times: Times = [0; max_guests],  // A song is counted when it ends.
   pub readonly level: Int = 0,                  // what a guest with no song waiting is raised to
   last_id: SongId = 0,
@@ -62,8 +63,9 @@ pub type Lineup {
   claim if @songs.size == 1 { @level == @times[@songs[0].guest] }
   claim every method { not @songs.is_empty() or @level == old @level }
 
-  // The song that's playing plays on. `withdraw` and `advance` each say when they end it.
-  claim every pub method except [withdraw, advance] { plays_on(old self, self) }
+  // The song that's playing plays on. `withdraw` and `advance` each say when they end it, and
+  // `unpause` how far it moves the start.
+  claim every pub method except [withdraw, advance, unpause] { plays_on(old self, self) }
 
   // The song announced as next stays next, or begins to play, unless it's withdrawn.
   claim every method except [withdraw, replan] { keeps_next(old @songs, @songs) }
@@ -126,8 +128,31 @@ spec fn keeps_next(before: [Song], after: [Song]) -> Bool {
 
 pub fn Lineup.new() -> Lineup { Lineup {} }
 
+// How far the speakers have got into the first song, going by what they're told.
+pub spec fn Lineup.position(self, now: Int) -> Int { (@paused_at else now) - @started_at }
+
+// No song reaches its end during a pause.
+pub spec fn Lineup.is_over(self, first: Song, now: Int) -> Bool {
+  @paused_at is none and now >= @started_at + first.length
+}
+
+// For the songs, time stands still during a pause.
+fn Lineup.music_time(self, now: Int) -> Int { @paused_at else now }
+
 // When the song that's playing will end.
-pub fn Lineup.ends_at(self) -> Int? { @started_at + (try @songs.first()).length }
+pub fn Lineup.ends_at(self) -> Int? {
+  if @paused_at is not none { return none }
+  @started_at + (try @songs.first()).length
+}
+
+pub fn Lineup.pause(edit self, now: Int) {
+  if @paused_at is none { @paused_at = now }
+}
+
+// The first song goes on from where it stopped.
+pub fn Lineup.unpause(edit self, now: Int) {
+  if @paused_at.take() is some(since) { @started_at += now - since }
+}
 
 // When each song is expected to start.
 pub fn Lineup.start_times(self) -> List<Int> {
@@ -150,7 +175,7 @@ pub fn Lineup.add(edit self, guest: Seat, name: Name, track: Track, now: Int) ->
   }
 
   claim every song in @songs { song.guest == guest or (old @songs).has(song) }
-  claim if (old @songs).is_empty() { @started_at == now }
+  claim if (old @songs).is_empty() { @position(now) == 0 }
 
   // Only a guest who had no song waiting can have their time raised, and only to the level, less
   // any song of theirs that's playing.
@@ -170,7 +195,7 @@ pub fn Lineup.add(edit self, guest: Seat, name: Name, track: Track, now: Int) ->
   var times = copy @times
   times[guest] = @time_on_adding(guest)
 
-  if @songs.is_empty() { @started_at = now }
+  if @songs.is_empty() { @started_at = @music_time(now) }
   @last_id += 1
   @replan(@songs + [Song(@last_id, guest, name, track)], announced, times)
   @last_id
@@ -227,7 +252,7 @@ pub fn Lineup.withdraw(edit self, guest: Seat, id: SongId, now: Int) {
   }
 
   claim if succeeds and (old @songs)[0].id == id {
-    @started_at == now
+    @position(now) == 0
   } else {
     plays_on(old self, self)
   }
@@ -239,7 +264,7 @@ pub fn Lineup.withdraw(edit self, guest: Seat, id: SongId, now: Int) {
 
   at = @find(id)
   if @songs[at].guest != guest { fail Refusal.not_yours }
-  if at == 0 { return @end_current_song(now) }
+  if at == 0 { return @end_current_song(@music_time(now)) }
 
   @votes.forget_song(id)
   @replan(@songs[..at] + @songs[at + 1..], min(at, announced), @times)
@@ -321,7 +346,7 @@ pub fn Lineup.free_seats(self, vacated: [Seat]) -> List<Seat> {
 
 // Starts the next song if the current one is over. However late this is called, none is skipped.
 pub fn Lineup.advance(edit self, now: Int) {
-  claim if old @songs.first() is some(song) and now >= old @started_at + song.length {
+  claim if old @songs.first() is some(song) and (old self).is_over(song, now) {
     is_permutation(@songs, (old @songs)[1..])
       and @times[song.guest] == old @times[song.guest] + song.length
       and is_fair(@songs, 1, @times)

@@ -233,3 +233,31 @@ test "a song that's cut short costs only what was heard, and the next one starts
   expect lineup.times[ann] == minute
   expect lineup.start_times() == [minute, 4 * minute, 7 * minute]
 }
+
+test "a song that's paused twice is heard for just its length" {
+  var lineup = Lineup()
+  lineup.add_songs(ann, 2)
+  lineup.pause(minute)
+  lineup.pause(5 * minute)
+  lineup.advance(10 * minute)
+  lineup.unpause(10 * minute)
+  lineup.unpause(11 * minute)
+  lineup.pause(11 * minute)
+  lineup.unpause(20 * minute)
+  expect lineup.ids() == [1, 2] and lineup.ends_at() == 21 * minute
+
+  lineup.advance(21 * minute)
+  expect lineup.times[ann] == 3 * minute
+}
+
+test "a song whose length was up as the pause began waits too, and costs only its length" {
+  var lineup = Lineup()
+  lineup.add_songs(ann, 2)
+  lineup.pause(3 * minute + 5)
+  lineup.advance(9 * minute)
+  expect lineup.ids() == [1, 2]
+
+  lineup.unpause(10 * minute)
+  lineup.advance(10 * minute)
+  expect lineup.start_times() == [10 * minute] and lineup.times[ann] == 3 * minute
+}

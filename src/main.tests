@@ -350,3 +350,94 @@ test "a host may stay silent, and may give the key again" with scenarios {
     expect send("host", "host {key}\nleave\n") == "ok\nerror not_joined\n"
   })
 }
+
+// Each song has an artist of its own.
+fn add_songs(guest: Str, seconds: Int, ids: [Int]) {
+  requests = ids.map(id => "add {seconds} A{id} | {id}\n").join("")
+  expect send(guest, requests) == ids.map(id => "ok {id}\n").join("")
+}
+
+fn last_number(text: Str) -> Int {
+  text.trim().cut_last(' ').1?.to_int() else panic("no number")
+}
+
+// Sends a host's command that's accepted, and returns the time.
+fn command(line: Str) -> Int {
+  reply = send("host", "{line}\ntime\n")
+  expect reply.starts_with("ok\nok ")
+  last_number(reply)
+}
+
+test "only the connection that gave the key is a host" with scenarios {
+  with_host(() => {
+    _ = join("ann")
+    token = join("bob")
+    for line in ["pause", "play"] { expect send("ann", "{line}\n") == "error not_host\n" }
+    expect send("ann", "pause now\n") == "error bad_arguments\n"
+
+    expect send("bob", "host {key}\npause\n") == "ok\nok\n"
+    expect send("tablet", "resume {token}\nplay\n") == "ok bob\nerror not_host\n"
+    close("bob")
+    expect send("bob", "resume {token}\nplay\n") == "ok bob\nerror not_host\n"
+    expect send("ann", "list\n").contains(" paused ")
+  })
+}
+
+test "a song waits through a pause, and goes on where it stopped" with scenarios {
+  with_host(() => {
+    _ = join("ann")
+    add_songs("ann", 3, [1, 2])
+    start = start_times()[0]
+    expect send("speaker", "watch\n").contains("\nend 2 {start}\nok ")
+    wait(700ms)
+    at = command("pause")
+    expect receive("speaker") == "end 3 {start} paused {at}\n"
+    _ = command("pause")
+    expect receive("speaker") == ""
+
+    wait(5s)
+    expect start_times() == [start, start + 3_000]
+    expect send("ann", "list\n").lines()[2].words().list() is ["ok", _, "paused", since]
+      and since == "{at}"
+    expect send("late", "watch\n").contains("\nend 3 {start} paused {at}\nok ")
+
+    new_start = start + command("play") - at
+    for watcher in ["speaker", "late"] { expect receive(watcher) == "end 4 {new_start}\n" }
+    _ = command("play")
+    wait(2s)
+    update = receive("speaker")
+    expect update.starts_with("drop 1\nend 5 ")
+    expect 0 <= last_number(update) - (new_start + 3_000) <= 10
+  })
+}
+
+test "a pause outlasts its host, and songs that are added wait for its end" with scenarios {
+  with_host(() => {
+    _ = join("ann")
+    _ = join("bob")
+    at = command("pause")
+    close("host")
+    add_songs("ann", 100, [1, 2, 3])
+    add_songs("bob", 100, [4, 5])
+    wait(10m)
+    expect titles() == "1 2 4 5 3"
+    expect send("speaker", "watch\n").contains("\nend 6 {at} paused {at}\n")
+
+    expect send("host", "host {key}\n") == "ok\n"
+    time = command("play")
+    expect receive("speaker") == "end 7 {time}\n"
+  })
+}
+
+test "an absent guest's hour runs during a pause" with scenarios {
+  with_host(() => {
+    _ = join("ann")
+    add_songs("ann", 100, [1, 2, 3])
+    _ = command("pause")
+    close("ann")
+    wait(59m)
+    expect titles() == "1 2 3"
+    wait(2m)
+    expect titles() == "1 2"
+  })
+}

@@ -2,7 +2,12 @@
 
 data Row { id: Int, guest: Text, seconds: Int, votes: Int, label: Text }
 
-pub type Mirror { rows: List<Row> = [], started_at: Int = 0, pub readonly version: Int = -1 }
+pub type Mirror {
+  rows: List<Row> = [],
+  started_at: Int = 0,
+  paused_at: Int? = none,
+  pub readonly version: Int = -1,
+}
 
 pub fn Mirror.new() -> Mirror { Mirror {} }
 
@@ -14,6 +19,12 @@ fn Mirror.place_of(self, id: Str) -> Size {
 
 fn Mirror.put_after(edit self, id: Str, take row: Row) {
   @rows.insert(if id == "0" { 0 } else { @place_of(id) + 1 }, row)
+}
+
+fn Mirror.end(edit self, version: Str, started_at: Str, paused_at: Int?) {
+  @version = number(version)
+  @started_at = number(started_at)
+  @paused_at = paused_at
 }
 
 // Takes in whole lines from the server. It ignores replies.
@@ -35,10 +46,8 @@ pub fn Mirror.follow(edit self, text: Str) {
         @put_after(after, row)
       }
       ["votes", id, votes] => @rows[@place_of(id)].votes = number(votes)
-      ["end", version, started_at] => {
-        @version = number(version)
-        @started_at = number(started_at)
-      }
+      ["end", version, started_at] => @end(version, started_at, none)
+      ["end", version, started_at, "paused", at] => @end(version, started_at, number(at))
       ["ok", ..] | ["error", _] => {}
       else => panic("the phone doesn't understand a line")
     }
@@ -53,5 +62,6 @@ pub fn Mirror.screen(self) -> Text {
     time += row.seconds * 1_000
   }
 
+  if @paused_at is some(at) { text.add("paused {at}\n") }
   text
 }

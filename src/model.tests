@@ -15,6 +15,7 @@ pub data Model {
   had: List<Int> = List.filled(200, 0),
   level: Int = 0,
   started_at: Int = 0,
+  paused_at: Int? = none,
   last_id: Int = 0,
 }
 
@@ -48,7 +49,7 @@ pub fn Model.add(edit self, guest: Int, name: Str, seconds: Int, artist: Str, no
     @had[guest] = max(@had[guest], @level - own.sum(entry => entry.seconds * 1_000))
   }
 
-  if @queue.is_empty() { @started_at = now }
+  if @queue.is_empty() { @started_at = @paused_at else now }
   @last_id += 1
   @queue.push(Entry { id: @last_id, guest, name, seconds, artist })
   @arrange(2)
@@ -57,8 +58,8 @@ pub fn Model.add(edit self, guest: Int, name: Str, seconds: Int, artist: Str, no
 pub fn Model.remove(edit self, at: Int, now: Int) {
   entry = @queue.remove(at)
   if at == 0 {
-    @had[entry.guest] += now - @started_at
-    @started_at = now
+    @had[entry.guest] += (@paused_at else now) - @started_at
+    @started_at = @paused_at else now
   }
 
   @arrange(if at < 2 { 1 } else { 2 })
@@ -80,6 +81,14 @@ pub fn Model.leave(edit self, guest: Int) {
   for owner in Set.of(voted_for.map(entry => entry.guest).sorted()) { @arrange(2, only: owner) }
 }
 
+pub fn Model.pause(edit self, now: Int) { @paused_at = @paused_at else now }
+
+pub fn Model.play(edit self, now: Int) {
+  heard = (@paused_at else now) - @started_at
+  @started_at = now - heard
+  @paused_at = none
+}
+
 pub fn Model.screen(self) -> Text {
   var text = ""
   for at, entry in @queue {
@@ -88,5 +97,6 @@ pub fn Model.screen(self) -> Text {
     text.add("{entry.artist} | t\n")
   }
 
+  if @paused_at is some(at) { text.add("paused {at}\n") }
   text
 }

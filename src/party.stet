@@ -2,14 +2,15 @@
 import addr { Addr }
 import ./addresses { NameLimit, is_counted }
 import ./guests { Name, PhoneId, Roster, Seat, Token, has_joined }
+import ./hosts { Host }
 import ./lineup { Lineup, keeps_votes }
 import ./listening { is_fair_change }
 import ./refusal { Refusal }
-import ./requests { Change }
+import ./requests { Change, Command }
 import ./songs { Song, SongId, Track }
 import ./visible
 
-part secrecy
+part hosting, secrecy
 
 // The lineup is shared, so that a change to the roster alone doesn't copy the queue.
 pub type Party { roster: Roster, pub readonly lineup: Frozen<Lineup> }
@@ -57,10 +58,11 @@ spec fn keeps_share(before: Lineup, after: Lineup, guest: Seat) -> Bool {
     and every song in after.songs { song.guest != guest or before.songs.has(song) }
 }
 
-// What's heard is measured by the start times, so a new one has to be the clock's.
+// What's heard is measured by the start times. So no change jumps to another part of the song
+// that's playing, and a new song starts at its beginning.
 spec fn starts_on_time(before: Lineup, after: Lineup, now: Int) -> Bool {
-  after.started_at
-    == if after.songs.first() == before.songs.first() { before.started_at } else { now }
+  after.position(now)
+    == if after.songs.first() == before.songs.first() { before.position(now) } else { 0 }
 }
 
 // Whether a guest who was here still is, with the same token and on the same phones.
@@ -255,15 +257,14 @@ pub fn Party.advance(edit self, now: Int) {
       (old @roster).away_since(guest) is some(since) and now >= since + 60 * 60 * 1_000
     spec is_over = (old @lineup).songs.first() is some(song)
       and song.guest == guest
-      and now >= old @lineup.started_at + song.length
+      and (old @lineup).is_over(song, now)
     has_gone
       or (stays(old @roster, @roster, guest)
         and (is_over or keeps_share(old @lineup, @lineup, guest)))
   }
 
   // A song that's over ends, unless this call is taken up by a guest's departure.
-  claim if (old @lineup).songs.first() is some(song)
-      and now >= old @lineup.started_at + song.length {
+  claim if (old @lineup).songs.first() is some(song) and (old @lineup).is_over(song, now) {
     not @lineup.songs.has(song) or any guest: Seat {
       (old @roster).away_since(guest) is not none and @roster.token_of(guest) is none
     }

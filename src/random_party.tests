@@ -1,13 +1,16 @@
 // Plays out whole parties from the lines that phones send. After each step, the reply, the guests'
 // times and what a watching phone shows all have to be what the model expects.
 import random
-import ./guest_model { Ask, PartyModel }
+import ./guest_model { Ask, HostAsk, PartyModel }
 import ./guests { PhoneId }
+import ./hosts { Door }
 import ./mirror { Mirror }
 import ./party { Party }
 import ./refusal { Refusal }
 import ./requests
 import ./wire
+
+const key = "open-sesame-123"
 
 type Run {
   rng: random.Rng,
@@ -33,7 +36,22 @@ fn Run.send(edit self, phone: Int, address: Int, ask: Ask) {
   }
 
   expect reply == @model.reply(phone, address, ask, @now)
-  @replies.add(if reply.starts_with("ok") { "ok {ask.line().cut(' ').0}" } else { reply })
+  @record(ask.line(), reply)
+}
+
+fn Run.send_as_host(edit self, ask: HostAsk) {
+  :command(command) = requests.parse(ask.line()) else panic("every line here is a command")
+  var reply = "ok"
+  @party.obey(Door(key).admit(key), command, @now) catch Refusal(refusal) {
+    reply = "error {refusal.name}"
+  }
+
+  expect reply == @model.reply_to_host(ask, @now)
+  @record(ask.line(), reply)
+}
+
+fn Run.record(edit self, line: Str, reply: Str) {
+  @replies.add(if reply.starts_with("ok") { "ok {line.cut(' ').0}" } else { reply })
 }
 
 fn Run.wait(edit self, time: Int) {
@@ -61,6 +79,10 @@ fn Run.draw_ask(edit self, phone: Int) -> Ask {
   }
 }
 
+fn Run.draw_host_ask(edit self) -> HostAsk {
+  if @rng.below(2) == 0 { :pause } else { :play }
+}
+
 fn Run.take_step(edit self) {
   phone = @rng.below(6)
   match @rng.below(20) {
@@ -77,7 +99,12 @@ fn Run.take_step(edit self) {
 }
 
 // The bystanders take up seats, and do nothing else. Returns the kinds of reply that were given.
-fn play_party(seed: u32, bystanders: Int, names_per_address: Int = 5) -> Set<Text> {
+fn play_party(
+  seed: u32,
+  bystanders: Int,
+  names_per_address: Int = 5,
+  has_host: Bool = false,
+) -> Set<Text> {
   var run = Run {
     rng: random.new(seed),
     party: Party(names_per_address),
@@ -90,7 +117,12 @@ fn play_party(seed: u32, bystanders: Int, names_per_address: Int = 5) -> Set<Tex
 
   for version in 1..=200 {
     before = run.party.lineup
-    run.take_step()
+    if has_host and run.rng.below(5) == 0 {
+      run.send_as_host(run.draw_host_ask())
+    } else {
+      run.take_step()
+    }
+
     if wire.update(before, run.party.lineup, version) is some(text) { run.watcher.follow(text) }
     expect run.watcher.screen() == run.model.music.screen()
     expect run.party.lineup.times[..] == run.model.music.had
@@ -109,12 +141,19 @@ test "so does one where an address may use fewer than the five names" (seed: u32
   _ = play_party(seed, bystanders: [0, 197][seed % 2], names_per_address: 1 + seed % 3)
 }
 
+test "so does one with a host" (seed: u32) {
+  _ = play_party(seed, bystanders: [0, 197][seed % 2], has_host: true)
+}
+
 test "the random parties have each request accepted, and refused for each common reason" {
   var replies = Set<Text>()
   for seed in 0..3 { replies.add_all(play_party(u32(seed), bystanders: 197)) }
   replies.add_all(play_party(0, bystanders: 197, names_per_address: 1))
+  for seed in 0..3 {
+    replies.add_all(play_party(u32(seed), bystanders: 197, has_host: true))
+  }
 
-  accepted = "join resume leave add withdraw vote unvote"
+  accepted = "join resume leave add withdraw vote unvote pause play"
   refused = "name_taken party_full too_many_names already_joined bad_token "
     + "not_joined no_such_song not_yours"
   for word in accepted.words() { expect replies.has("ok {word}") }

@@ -15,3 +15,4 @@ pub type Refusal =
   | too_many_songs
   | no_such_song
   | not_yours
+  | not_host

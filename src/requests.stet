@@ -4,7 +4,7 @@ import ./guests { Name, Token }
 import ./refusal { Refusal }
 import ./songs { Label, Length, SongId, Track }
 
-pub type Request = change(Change) | host(key: Text) | watch | list | time
+pub type Request = change(Change) | host(key: Text) | command(Command) | watch | list | time
 
 pub type Change =
   | join(Name)
@@ -13,6 +13,9 @@ pub type Change =
   | add(Track)
   | withdraw(SongId)
   | vote(id: SongId, is_for: Bool)
+
+// What only a host may ask for.
+pub type Command = pause | play
 
 pub fn parse(line: [u8]) -> Request {
   text = line.utf8() else fail Refusal.unknown_command
@@ -27,6 +30,8 @@ pub fn parse(line: [u8]) -> Request {
     "vote" => :change(:vote(parse_id(arguments), true))
     "unvote" => :change(:vote(parse_id(arguments), false))
     "host" => :host(arguments)
+    "pause" => without_arguments(:command(:pause), arguments)
+    "play" => without_arguments(:command(:play), arguments)
     "watch" => without_arguments(:watch, arguments)
     "list" => without_arguments(:list, arguments)
     "time" => without_arguments(:time, arguments)

@@ -8,6 +8,7 @@ import tasks
 import server/listener
 import ./guests { PhoneId }
 import ./hosts { Door, Host }
+import ./lineup { Lineup }
 import ./party { Party }
 import ./refusal { Refusal }
 import ./requests { Request }
@@ -107,13 +108,19 @@ fn Phone.run(
       @host = door.admit(key)
       "ok"
     }
+    :command(command) => {
+      host = @host else fail Refusal.not_host
+      state.change((party, now) => party.obey(host, command, now))
+      "ok"
+    }
     :watch => {
       @seen = send_news(edit connection, none)
       "ok {state.now()}"
     }
     :list => {
-      send_list(edit connection)
-      "ok {state.now()}"
+      party = state.current()
+      send_list(edit connection, party.lineup)
+      "ok {state.now()}{wire.pause_suffix(party.lineup)}"
     }
     :time => "ok {state.now()}"
   }
@@ -142,9 +149,7 @@ fn send_news(edit connection: listener.Connection, seen: Int?) -> Int {
   version
 }
 
-fn send_list(edit connection: listener.Connection) {
-  party = state.current()
-  lineup = party.lineup
+fn send_list(edit connection: listener.Connection, lineup: Lineup) {
   starts = lineup.start_times()
   send_pieces(edit connection, starts.size, at => wire.listed(lineup, at, starts[at]))
 }

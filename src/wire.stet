@@ -31,8 +31,15 @@ pub fn added(lineup: Lineup, at: Size) -> Text {
   add_line(song.id, id_before(lineup, at), describe(lineup, song))
 }
 
+// During a pause, this goes at the end of every update and every `list`.
+pub fn pause_suffix(lineup: Lineup) -> Text {
+  if lineup.paused_at is some(at) { " paused {at}" } else { "" }
+}
+
 // Ends an update. A phone works out every start time from the first song's.
-pub fn end(lineup: Lineup, version: Int) -> Text { "end {version} {lineup.started_at}\n" }
+pub fn end(lineup: Lineup, version: Int) -> Text {
+  "end {version} {lineup.started_at}{pause_suffix(lineup)}\n"
+}
 
 fn ids(lineup: Lineup) -> List<SongId> {
   claim result.size == lineup.songs.size and every at, id in result { id == lineup.songs[at].id }
@@ -87,10 +94,12 @@ pub fn update(before: Lineup, after: Lineup, version: Int) -> Text? {
   claim if result is none {
     ids(before) == ids(after)
       and before.started_at == after.started_at
+      and before.paused_at == after.paused_at
       and same_votes(before, after, after.songs)
   }
 
   text = step_lines(after, moves.between(ids(before), ids(after))) + vote_lines(before, after)
-  if text.is_empty() and after.started_at == before.started_at { return none }
+  has_same_timing = after.started_at == before.started_at and after.paused_at == before.paused_at
+  if text.is_empty() and has_same_timing { return none }
   text + end(after, version)
 }

@@ -50,3 +50,12 @@ test "a phone shows what the model expects after every change" (seed: u32) {
     expect phone.screen() == model.screen()
   }
 }
+
+test "a pause that takes no time still makes two updates" {
+  var paused = Lineup()
+  paused.pause(7)
+  var playing = copy paused
+  playing.unpause(7)
+  expect update(Lineup(), paused, 1) == "end 1 0 paused 7\n"
+  expect update(paused, playing, 2) == "end 2 0\n"
+}

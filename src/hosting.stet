@@ -1,0 +1,10 @@
+// What a host may do to the party.
+part of party
+
+// Does what a host has asked for. Only a connection that has given the key has a Host to pass.
+pub fn Party.obey(edit self, _host: Host, command: Command, now: Int) {
+  match command {
+    :pause => @lineup.edit_value(lineup => lineup.pause(now))
+    :play => @lineup.edit_value(lineup => lineup.unpause(now))
+  }
+}
