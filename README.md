@@ -38,9 +38,11 @@ for silence, and if they join has an ordinary guest's share.
 
 - **`pause`** stops the music until **`play`**, even if the queue is empty or every host disconnects.
   No song ends meanwhile, but every request still works, and an absent guest's hour still runs.
+- **`remove ID`** withdraws any song on its guest's behalf, even if they've left. Removing the playing
+  song skips it.
 
-Each gets `ok`, or `error not_host` if it's well formed and isn't from a host. Repeating one changes
-nothing.
+Each gets `ok`, or `error not_host` if it's well formed and isn't from a host. Repeating `pause` or
+`play` changes nothing.
 
 Choose a key that's hard to guess, since a guesser can always connect again. Anyone who can list the
 server machine's processes, or listen in on the network, can read it.
@@ -83,6 +85,7 @@ which starts at 0. A phone can set its own by NOW.
 | `leave` | `ok` | Removes your votes, and your songs that aren't playing or next |
 | `host KEY` | `ok` | Makes this connection a host |
 | `pause`, `play` | `ok` | Stops the music, or starts it again |
+| `remove ID` | `ok` | Withdraws anyone's song |
 | `watch` | an update, and `ok NOW` | Sends the queue, and from then on each change to it |
 | `list` | a line for each song, and `ok NOW` | Each is `song ID START GUEST SECONDS VOTES ARTIST \| TITLE` |
 | `time` | `ok NOW` | Reads the clock |

@@ -23,12 +23,13 @@ pub fn Ask.line(self) -> Text {
   }
 }
 
-pub type HostAsk = pause | play
+pub type HostAsk = pause | play | remove(Int)
 
 pub fn HostAsk.line(self) -> Text {
   match self {
     :pause => "pause"
     :play => "play"
+    :remove(id) => "remove {id}"
   }
 }
 
@@ -87,6 +88,10 @@ pub fn PartyModel.reply_to_host(edit self, ask: HostAsk, now: Int) -> Text {
   match ask {
     :pause => @music.pause(now)
     :play => @music.play(now)
+    :remove(id) => {
+      at = @music.queue.find_where(entry => entry.id == id) else return "error no_such_song"
+      @music.remove(at, now)
+    }
   }
 
   "ok"

@@ -210,7 +210,7 @@ fn Lineup.time_on_adding(self, guest: Seat) -> Int {
   }
 }
 
-fn Lineup.find(self, id: SongId) -> Size {
+pub fn Lineup.find(self, id: SongId) -> Size {
   @songs.find_where(song => song.id == id) else fail Refusal.no_such_song
 }
 

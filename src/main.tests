@@ -372,8 +372,11 @@ test "only the connection that gave the key is a host" with scenarios {
   with_host(() => {
     _ = join("ann")
     token = join("bob")
-    for line in ["pause", "play"] { expect send("ann", "{line}\n") == "error not_host\n" }
-    expect send("ann", "pause now\n") == "error bad_arguments\n"
+    for line in ["pause", "play", "remove 99"] {
+      expect send("ann", "{line}\n") == "error not_host\n"
+    }
+
+    expect send("ann", "pause now\nremove x\n") == "error bad_arguments\n".repeat(2)
 
     expect send("bob", "host {key}\npause\n") == "ok\nok\n"
     expect send("tablet", "resume {token}\nplay\n") == "ok bob\nerror not_host\n"
@@ -439,5 +442,45 @@ test "an absent guest's hour runs during a pause" with scenarios {
     expect titles() == "1 2 3"
     wait(2m)
     expect titles() == "1 2"
+  })
+}
+
+test "a song that's removed during a pause costs only what was heard" with scenarios {
+  with_host(() => {
+    _ = join("ann")
+    _ = join("bob")
+    add_songs("ann", 100, [1])
+    add_songs("bob", 3, [2, 3, 4, 5])
+    add_songs("ann", 100, [6])
+    expect titles() == "1 2 3 4 5 6"
+    wait(500ms)
+    at = command("pause")
+    wait(7s)
+    _ = command("remove 1")
+    expect titles() == "2 6 3 4 5"
+    expect send("speaker", "watch\n").contains("\nend 8 {at} paused {at}\n")
+  })
+}
+
+test "a host may remove another guest's song, but not withdraw it" with scenarios {
+  with_host(() => {
+    _ = join("ann")
+    _ = join("bob")
+    add_songs("ann", 100, [1, 2, 3])
+    add_songs("bob", 100, [4, 5])
+    start = start_times()[0]
+    expect send("bob", "host {key}\nwithdraw 2\nremove 2\n") == "ok\nerror not_yours\nok\n"
+    expect titles() == "1 4 3 5" and start_times()[0] == start
+    expect send("bob", "remove 2\n") == "error no_such_song\n"
+  })
+}
+
+test "a host can skip the song of a guest who has left" with scenarios {
+  with_host(() => {
+    _ = join("ann")
+    add_songs("ann", 1_200, [1, 2])
+    expect send("ann", "leave\n") == "ok\n"
+    time = command("remove 1")
+    expect titles() == "2" and start_times() == [time]
   })
 }

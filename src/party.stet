@@ -35,7 +35,7 @@ pub type Party { roster: Roster, pub readonly lineup: Frozen<Lineup> }
   }
 
   // While a song is in the queue, the only token for its seat is that of the guest who added it. So
-  // nobody else can withdraw it, whatever name they take.
+  // no other guest can withdraw it, whatever name they take.
   claim every song in @lineup.songs { @roster.holder(song.guest) is not none }
   claim every method {
     every song in old @lineup.songs {

@@ -60,11 +60,15 @@ fn Run.wait(edit self, time: Int) {
   @model.wait_until(@now)
 }
 
+fn Run.draw_id(edit self) -> Int {
+  @model.music.queue.get(@rng.below(@model.music.queue.size + 1))?.id else @rng.below(9)
+}
+
 // There are few names, lengths and artists, so that clashes and ties are common. A phone usually
 // asks for something that it may do.
 fn Run.draw_ask(edit self, phone: Int) -> Ask {
   is_signing_in = @party.has_phone(PhoneId(phone)) == (@rng.below(12) == 0)
-  id = @model.music.queue.get(@rng.below(@model.music.queue.size + 1))?.id else @rng.below(9)
+  id = @draw_id()
   match (is_signing_in, @rng.below(20)) {
     (true, 0..=13) => {
       token = "token{@tokens.size}"
@@ -80,7 +84,11 @@ fn Run.draw_ask(edit self, phone: Int) -> Ask {
 }
 
 fn Run.draw_host_ask(edit self) -> HostAsk {
-  if @rng.below(2) == 0 { :pause } else { :play }
+  match @rng.below(7) {
+    0 | 1 => :pause
+    2..=4 => :play
+    else => :remove(@draw_id())
+  }
 }
 
 fn Run.take_step(edit self) {
@@ -153,7 +161,7 @@ test "the random parties have each request accepted, and refused for each common
     replies.add_all(play_party(u32(seed), bystanders: 197, has_host: true))
   }
 
-  accepted = "join resume leave add withdraw vote unvote pause play"
+  accepted = "join resume leave add withdraw vote unvote pause play remove"
   refused = "name_taken party_full too_many_names already_joined bad_token "
     + "not_joined no_such_song not_yours"
   for word in accepted.words() { expect replies.has("ok {word}") }

@@ -15,7 +15,7 @@ pub type Change =
   | vote(id: SongId, is_for: Bool)
 
 // What only a host may ask for.
-pub type Command = pause | play
+pub type Command = pause | play | remove(SongId)
 
 pub fn parse(line: [u8]) -> Request {
   text = line.utf8() else fail Refusal.unknown_command
@@ -32,6 +32,7 @@ pub fn parse(line: [u8]) -> Request {
     "host" => :host(arguments)
     "pause" => without_arguments(:command(:pause), arguments)
     "play" => without_arguments(:command(:play), arguments)
+    "remove" => :command(:remove(parse_id(arguments)))
     "watch" => without_arguments(:watch, arguments)
     "list" => without_arguments(:list, arguments)
     "time" => without_arguments(:time, arguments)

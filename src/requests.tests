@@ -15,7 +15,7 @@ test "a name or a title that shows as nothing is blank" {
 expect parse("unvote 7") == :change(:vote(7, false))
 expect parse("vote") fails :bad_arguments
 expect parse("list all") fails :bad_arguments
-expect parse(each("pause 5", "play 1")) fails :bad_arguments
+expect parse(each("pause 5", "play 1", "remove", "remove x")) fails :bad_arguments
 
 expect parse("add 215 Sigur Rós|  Hoppípolla | live ")
   == :change(:add(Track { artist: "Sigur Rós", title: "Hoppípolla | live", length: 215_000 }))
