@@ -40,9 +40,19 @@ for silence, and if they join has an ordinary guest's share.
   No song ends meanwhile, but every request still works, and an absent guest's hour still runs.
 - **`remove ID`** withdraws any song on its guest's behalf, even if they've left. Removing the playing
   song skips it.
+- **`ban NAME`** takes any name that has joined this party, here or not. It acts as if the guest left,
+  and then their next song and their playing song were removed, and phones get it as one update.
+  `join` then gets `error banned` under that name from anywhere, and under any name from an address
+  that has ever joined under it. Guests who are already here from such an address stay, and may
+  `resume`. Anyone may still watch.
+- **`unban NAME`** ends that, though an address stays barred while any name that it has used is banned.
+  It brings back no song, vote or token. The guest may join again as anyone who has left may.
 
-Each gets `ok`, or `error not_host` if it's well formed and isn't from a host. Repeating `pause` or
-`play` changes nothing.
+Each gets `ok`, or `error not_host` if it's well formed and isn't from a host. Repeating `pause`,
+`play`, `ban` or `unban` changes nothing.
+
+**A ban has limits.** A new address with a new name gets past it. And it bars newcomers who share the
+address, such as everyone behind one router.
 
 Choose a key that's hard to guess, since a guesser can always connect again. Anyone who can list the
 server machine's processes, or listen in on the network, can read it.
@@ -86,6 +96,7 @@ which starts at 0. A phone can set its own by NOW.
 | `host KEY` | `ok` | Makes this connection a host |
 | `pause`, `play` | `ok` | Stops the music, or starts it again |
 | `remove ID` | `ok` | Withdraws anyone's song |
+| `ban NAME`, `unban NAME` | `ok` | Puts a guest out, or lets them join again |
 | `watch` | an update, and `ok NOW` | Sends the queue, and from then on each change to it |
 | `list` | a line for each song, and `ok NOW` | Each is `song ID START GUEST SECONDS VOTES ARTIST \| TITLE` |
 | `time` | `ok NOW` | Reads the clock |

@@ -21,8 +21,14 @@ pub fn UsedNames.new(limit: NameLimit) -> UsedNames {
 
 fn UsedNames.count(self, address: Addr) -> Size { @keys.get(address)?.value.size else 0 }
 
-fn UsedNames.has(self, address: Addr, key: Text) -> Bool {
+pub fn UsedNames.has(self, address: Addr, key: Text) -> Bool {
   @keys.get(address) is some(keys) and keys.has(key)
+}
+
+pub fn UsedNames.has_anywhere(self, key: Text) -> Bool { @keys.any((_, keys) => keys.has(key)) }
+
+pub fn UsedNames.has_any(self, address: Addr, wanted: Set<Text>) -> Bool {
+  @keys.get(address) is some(keys) and keys.any(key => wanted.has(key))
 }
 
 pub spec fn UsedNames.allows(self, address: Addr, key: Text) -> Bool {

@@ -23,13 +23,15 @@ pub fn Ask.line(self) -> Text {
   }
 }
 
-pub type HostAsk = pause | play | remove(Int)
+pub type HostAsk = pause | play | remove(Int) | ban(Text) | unban(Text)
 
 pub fn HostAsk.line(self) -> Text {
   match self {
     :pause => "pause"
     :play => "play"
     :remove(id) => "remove {id}"
+    :ban(name) => "ban {name}"
+    :unban(name) => "unban {name}"
   }
 }
 
@@ -47,6 +49,7 @@ pub data PartyModel {
   music: Model = Model {},
   people: List<Person> = [],
   joins: List<(Int, Text)> = [],  // the address and the name of each that was accepted
+  banned: List<Text> = [],
 }
 
 fn PartyModel.guest_on(self, phone: Int) -> Int? {
@@ -92,12 +95,33 @@ pub fn PartyModel.reply_to_host(edit self, ask: HostAsk, now: Int) -> Text {
       at = @music.queue.find_where(entry => entry.id == id) else return "error no_such_song"
       @music.remove(at, now)
     }
+    :ban(name) | :unban(name) if not @joins.any(it => it.1.equals_no_case_ascii(name)) => {
+      return "error no_such_guest"
+    }
+    :ban(name) => @ban(name, now)
+    :unban(name) => @banned.retain(it => not it.equals_no_case_ascii(name))
   }
 
   "ok"
 }
 
+fn PartyModel.ban(edit self, name: Str, now: Int) {
+  @banned.push(name)
+  guest = @people.find_where(it => it.name.equals_no_case_ascii(name)) else return
+  @leave(guest)
+  for at in [1, 0] {
+    if @music.queue.get(at)?.guest == guest { @music.remove(at, now) }
+  }
+}
+
+pub fn PartyModel.is_banned(self, name: Str) -> Bool {
+  @banned.any(it => it.equals_no_case_ascii(name))
+}
+
 fn PartyModel.join(edit self, person: Person, address: Int) -> Text {
+  names = @joins.filter(it => it.0 == address).map(it => it.1) + [person.name]
+  if names.any(name => @is_banned(name)) { return "error banned" }
+
   var place = @people.size
   if @people.find_where(it => it.name.equals_no_case_ascii(person.name)) is some(guest) {
     if @people[guest].is_here or @music.queue.any(entry => entry.guest == guest) {
@@ -114,7 +138,6 @@ fn PartyModel.join(edit self, person: Person, address: Int) -> Text {
     place = spare.min_by(it => @music.had[it]) else return "error party_full"
   }
 
-  names = @joins.filter(it => it.0 == address).map(it => it.1) + [person.name]
   if Set.of(names.map(name => name.lower_ascii())).size > @names_per_address {
     return "error too_many_names"
   }

@@ -38,6 +38,7 @@ pub type Roster {
   guests: List<Guest> = [],
   phones: Map<PhoneId, Seat> = Map(),
   pub readonly used_names: Frozen<UsedNames>,  // It's shared, so that only a join copies it.
+  pub readonly banned: Frozen<Set<Text>> = Frozen.of(Set()),  // the keys of the banned names
 } where guests.size <= max_guests
   // No name has two seats, so a guest can't come back to a fresh one.
   claim @guests.all_distinct(guest => guest.name_key)
@@ -142,6 +143,24 @@ pub fn Roster.seat_of(self, phone: PhoneId) -> Seat? { @phones.get(phone) }
 
 pub fn Roster.name_of(self, seat: Seat) -> Name { @guests[seat].name }
 
+// Returns the seat that's kept for a name, whether or not its guest is here.
+pub fn Roster.find_seat(self, key: Text) -> Seat? {
+  Seat(try @guests.find_where(guest => guest.name_key == key))
+}
+
+// Returns the key of a name that has joined, even if its seat has since gone to a newcomer.
+pub fn Roster.known_key(self, name: Name) -> Text {
+  key = visible.key(name)
+  if not @used_names.has_anywhere(key) { fail Refusal.no_such_guest }
+  key
+}
+
+pub fn Roster.is_banned(self, key: Text) -> Bool { @banned.has(key) }
+
+pub fn Roster.ban(edit self, key: Text) { @banned.edit_value(keys => _ = keys.add(key)) }
+
+pub fn Roster.unban(edit self, key: Text) { @banned.edit_value(keys => _ = keys.swap_remove(key)) }
+
 // The seats of the guests who have left.
 pub fn Roster.vacated(self) -> List<Seat> {
   claim result == range_list(0, @guests.size)
@@ -188,9 +207,10 @@ pub fn Roster.join(
 
   if @phones.has(phone) { fail Refusal.already_joined }
   guest = Guest { name, name_key: visible.key(name), token }
+  if @is_banned(guest.name_key) or @used_names.has_any(address, @banned) { fail Refusal.banned }
 
   // Someone who comes back gets their old seat, and with it the time that they've had.
-  own_seat = @guests.find_where(other => other.name_key == guest.name_key)
+  own_seat = @find_seat(guest.name_key)
   seat: Seat = own_seat else Seat.of(@guests.size) else free.first() else fail Refusal.party_full
   if @guests.get(seat) is some(last) and (last.token is not none or not free.has(seat)) {
     fail Refusal.name_taken

@@ -372,7 +372,7 @@ test "only the connection that gave the key is a host" with scenarios {
   with_host(() => {
     _ = join("ann")
     token = join("bob")
-    for line in ["pause", "play", "remove 99"] {
+    for line in ["pause", "play", "remove 99", "ban zed", "unban bob"] {
       expect send("ann", "{line}\n") == "error not_host\n"
     }
 
@@ -482,5 +482,75 @@ test "a host can skip the song of a guest who has left" with scenarios {
     expect send("ann", "leave\n") == "ok\n"
     time = command("remove 1")
     expect titles() == "2" and start_times() == [time]
+  })
+}
+
+test "a ban takes a guest's songs, votes and token, in one update" with scenarios {
+  with_host(() => {
+    token = join("ann")
+    for name in ["bob", "cat"] { _ = join(name) }
+    add_songs("ann", 100, [1, 2, 3])
+    add_songs("bob", 100, [4, 5])
+    add_songs("cat", 100, [6, 7])
+    expect send("ann", "vote 5\n") == "ok\n"
+    expect titles() == "1 2 5 6 4 7 3"
+    var phone = Mirror()
+    phone.follow(send("speaker", "watch\n"))
+
+    time = command("ban ANN")
+    update = receive("speaker")
+    expect update.count("end ") == 1 and update.ends_with("\nend 9 {time}\n")
+    phone.follow(update)
+    expect phone.screen() == listed()
+    expect titles() == "4 6 5 7" and listing().all(words => words[5] == "0")
+    expect send("ann", "add 60 A | a\njoin ann\n") == "error not_joined\nerror banned\n"
+    expect send("tablet", "resume {token}\n") == "error bad_token\n"
+
+    _ = command("unban ann")
+    expect receive("speaker") == ""
+    expect send("other", "resume {token}\n") == "error bad_token\n"
+    expect join("ann") != token
+  })
+}
+
+test "a ban takes the announced song of a guest who has left" with scenarios {
+  with_host(() => {
+    for name in ["ann", "bob", "cat"] { _ = join(name) }
+    add_songs("bob", 100, [1])
+    add_songs("ann", 1_200, [2, 3])
+    add_songs("cat", 100, [4])
+    expect send("ann", "leave\n") == "ok\n"
+    expect titles() == "1 2 4"
+    start = start_times()[0]
+    _ = send("speaker", "watch\n")
+
+    _ = command("ban ann")
+    expect titles() == "1 4" and receive("speaker") == "drop 2\nend 6 {start}\n"
+    _ = command("ban ann")
+    expect receive("speaker") == ""
+    expect send("host", "ban zed\nunban zed\nban a b\n")
+      == "error no_such_guest\nerror no_such_guest\nerror bad_name\n"
+  })
+}
+
+test "hosts and guests who act at once leave every copy the same, and nothing of a banned guest's"
+    with scenarios {
+  with_host(() => {
+    scripts = [
+      (
+        "ann",
+        "watch\nadd 200 A | a1\nadd 90 B | a2\nvote 1\nvote 2\nleave\njoin ann\nadd 9 C | a3\n",
+      ),
+      ("bob", "watch\nadd 100 A | b1\nhost {key}\npause\nadd 400 C | b2\nremove 1\nplay\n"),
+      ("host", "watch\npause\nremove 1\nban ann\nplay\n"),
+    ]
+    for name in ["ann", "bob"] { _ = join(name) }
+    heard = simulate(only: [], () => tasks.map(scripts, script => send(script.0, script.1)))
+    expect listing().all(words => words[3] == "bob" and words[5] == "0")
+    for at, (name, _) in scripts {
+      var phone = Mirror()
+      phone.follow(heard[at] + receive(name))
+      expect phone.screen() == listed()
+    }
   })
 }

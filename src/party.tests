@@ -1,4 +1,5 @@
 import ./guests { max_guests }
+import ./hosts { Door }
 
 const ann = PhoneId(1)
 const bob = PhoneId(2)
@@ -100,4 +101,37 @@ test "a name stays its address's own after its seat has gone to a newcomer" {
   party.leave(bob)
   expect party.arrive(ann, each("bob", "cat"), "token") fails :too_many_names
   party.arrive(ann, "A\u{200b}nn", "token")
+}
+
+fn Party.host(edit self, command: Command, now: Int = 0) {
+  @obey(Door("open-sesame-123").admit("open-sesame-123"), command, now)
+}
+
+test "a ban charges for what was heard, and the guest comes back with that time" {
+  var party = party_of_two()
+  party.add_songs(ann, "a1 a2")
+  party.add_songs(bob, "b1 b2")
+  party.host(:pause, minute)
+  party.host(:ban("A\u{200b}nn"), 9 * minute)
+  expect party.titles() == "b1 b2" and party.lineup.started_at == minute
+
+  party.host(:unban("ANN"), 9 * minute)
+  party.arrive(ann, "ann", "new token")
+  expect party.seat_of(ann) == 0 and party.lineup.times[..2] == [minute, 0]
+}
+
+test "a ban goes with the name, and not with a seat that a newcomer takes" {
+  bans_first = each(true, false)
+  var party = party_of_two()
+  for i in 2..max_guests { party.arrive(PhoneId(100 + i), "guest{i}", "token{i}") }
+  if bans_first { party.host(:ban("ann")) } else { party.leave(ann) }
+  party.arrive(PhoneId(3), "cat", "cat's token")
+  party.add_songs(PhoneId(3), "c1")
+  party.host(:ban("ann"))
+  expect party.titles() == "c1" and party.has_phone(PhoneId(3))
+  expect party.arrive(PhoneId(4), "ann", "token") fails :banned
+  expect party.arrive(ann, "dan", "token") fails :banned
+
+  party.host(:unban("ann"))
+  expect party.arrive(ann, "ann", "token") fails :party_full
 }

@@ -60,6 +60,10 @@ fn Run.wait(edit self, time: Int) {
   @model.wait_until(@now)
 }
 
+fn Run.draw_name(edit self) -> Text {
+  ["ann", "Ann", "bob", "BOB", "cat", "dan", "eve"][@rng.below(7)]
+}
+
 fn Run.draw_id(edit self) -> Int {
   @model.music.queue.get(@rng.below(@model.music.queue.size + 1))?.id else @rng.below(9)
 }
@@ -73,7 +77,7 @@ fn Run.draw_ask(edit self, phone: Int) -> Ask {
     (true, 0..=13) => {
       token = "token{@tokens.size}"
       @tokens.push(token)
-      :join(["ann", "Ann", "bob", "BOB", "cat", "dan", "eve"][@rng.below(7)], token)
+      :join(@draw_name(), token)
     }
     (true, _) => :resume(@tokens[@rng.below(@tokens.size)])
     (false, 0..=9) => :add([60, 60, 120, 181, 1_200][@rng.below(5)], ["A", "B", "C"][@rng.below(3)])
@@ -84,10 +88,12 @@ fn Run.draw_ask(edit self, phone: Int) -> Ask {
 }
 
 fn Run.draw_host_ask(edit self) -> HostAsk {
-  match @rng.below(7) {
+  match @rng.below(12) {
     0 | 1 => :pause
     2..=4 => :play
-    else => :remove(@draw_id())
+    5 | 6 => :remove(@draw_id())
+    7 | 8 => :ban(@draw_name())
+    else => :unban(@rng.choice(@model.banned) else @draw_name())
   }
 }
 
@@ -134,6 +140,7 @@ fn play_party(
     if wire.update(before, run.party.lineup, version) is some(text) { run.watcher.follow(text) }
     expect run.watcher.screen() == run.model.music.screen()
     expect run.party.lineup.times[..] == run.model.music.had
+    expect not run.party.lineup.songs.any(song => run.model.is_banned(song.credits.added_by))
   }
 
   run.replies
@@ -161,9 +168,9 @@ test "the random parties have each request accepted, and refused for each common
     replies.add_all(play_party(u32(seed), bystanders: 197, has_host: true))
   }
 
-  accepted = "join resume leave add withdraw vote unvote pause play remove"
+  accepted = "join resume leave add withdraw vote unvote pause play remove ban unban"
   refused = "name_taken party_full too_many_names already_joined bad_token "
-    + "not_joined no_such_song not_yours"
+    + "not_joined no_such_song not_yours no_such_guest banned"
   for word in accepted.words() { expect replies.has("ok {word}") }
   for word in refused.words() { expect replies.has("error {word}") }
 }

@@ -16,3 +16,5 @@ pub type Refusal =
   | no_such_song
   | not_yours
   | not_host
+  | no_such_guest
+  | banned

@@ -15,14 +15,14 @@ pub type Change =
   | vote(id: SongId, is_for: Bool)
 
 // What only a host may ask for.
-pub type Command = pause | play | remove(SongId)
+pub type Command = pause | play | remove(SongId) | ban(Name) | unban(Name)
 
 pub fn parse(line: [u8]) -> Request {
   text = line.utf8() else fail Refusal.unknown_command
   (command, rest) = text.trim().cut(' ')
   arguments = (rest else "").trim()
   match command {
-    "join" => :change(:join(Name.of(arguments) else fail Refusal.bad_name))
+    "join" => :change(:join(parse_name(arguments)))
     "resume" => :change(:resume(arguments))
     "leave" => without_arguments(:change(:leave), arguments)
     "add" => :change(:add(parse_track(arguments)))
@@ -33,6 +33,8 @@ pub fn parse(line: [u8]) -> Request {
     "pause" => without_arguments(:command(:pause), arguments)
     "play" => without_arguments(:command(:play), arguments)
     "remove" => :command(:remove(parse_id(arguments)))
+    "ban" => :command(:ban(parse_name(arguments)))
+    "unban" => :command(:unban(parse_name(arguments)))
     "watch" => without_arguments(:watch, arguments)
     "list" => without_arguments(:list, arguments)
     "time" => without_arguments(:time, arguments)
@@ -44,6 +46,8 @@ fn without_arguments(request: Request, arguments: Str) -> Request {
   if not arguments.is_empty() { fail Refusal.bad_arguments }
   request
 }
+
+fn parse_name(text: Str) -> Name { Name.of(text) else fail Refusal.bad_name }
 
 fn parse_id(text: Str) -> SongId { text.to_int() else fail Refusal.bad_arguments }
 

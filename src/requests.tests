@@ -4,7 +4,7 @@ expect parse([0xff]) fails :unknown_command
 
 test "a name is one word that's safe to show" {
   name = each("", "ann lee", "ann\u{a0}lee", "ann\rok", "\u{202e}nna", "\u{200b}", "a".repeat(65))
-  expect parse("join {name}") fails :bad_name
+  expect parse("{each("join", "ban", "unban")} {name}") fails :bad_name
 }
 
 test "a name or a title that shows as nothing is blank" {

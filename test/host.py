@@ -1,5 +1,5 @@
 #!/usr/bin/env python3
-"""Checks the host's key on the built server."""
+"""Checks the host's key, and the addresses that a ban bars, on the built server."""
 import subprocess
 
 from phones import COMMAND, Phone, party
@@ -19,4 +19,31 @@ def a_key_is_12_to_64_printable_characters():
             assert Phone("127.0.0.1").ask(f"host {key}") == "ok", key
 
 
+def a_ban_bars_each_address_that_joined_under_the_name():
+    shared, elsewhere = "127.0.0.2", "127.0.0.9"
+    with party("--host-key", KEY):
+        host, dan = Phone("127.0.0.1"), Phone(shared)
+        assert host.ask(f"host {KEY}") == "ok"
+        for name, address in [("ann", shared), ("bob", "127.0.0.3"), ("cat", "127.0.0.4")]:
+            Phone(address).join(name)
+        token = dan.join("dan")
+        assert host.ask("ban ann") == "ok"
+        for name, address in [("ann", elsewhere), ("eve", shared), ("bob", shared)]:
+            assert Phone(address).ask(f"join {name}") == "error banned"
+        Phone(elsewhere).join("eve")
+
+        assert Phone(shared).ask("join a b") == "error bad_name"
+        assert Phone(shared).ask("watch") == "clear"
+        assert dan.ask("join ann") == "error already_joined"
+        assert dan.ask("add 100 D | d1") == "ok 1"
+        assert Phone(shared).ask(f"resume {token}") == "ok dan"
+
+        assert host.ask("ban dan") == "ok"
+        assert host.ask("unban ann") == "ok"
+        assert Phone(shared).ask("join ann") == "error banned"
+        assert host.ask("unban dan") == "ok"
+        Phone(shared).join("ann")
+
+
 a_key_is_12_to_64_printable_characters()
+a_ban_bars_each_address_that_joined_under_the_name()
