@@ -16,6 +16,7 @@ import sys
 import time
 
 GUESTS, SONGS_EACH = 200, 50
+KEY = "k" * 64
 PORT = int(os.environ["PORT"])
 BUSY_GUESTS = int(sys.argv[1]) if sys.argv[1:] else 60
 ONE_ARTIST = sys.argv[2:] == ["one-artist"]
@@ -155,17 +156,31 @@ async def party():
     await timed("leave", watchers[2].ask("leave"))
     await watchers[2].ask("watch")
 
+    # The guest whose song is playing is the most work to ban.
+    host = await Phone().connect()
+    await host.ask(f"host {KEY}")
+    await timed("pause", host.ask("pause"))
+    await timed("remove", host.ask(f"remove {guests[3].ids[-1]}"))
+    await guests[3].ask(new_song(rng))
+    await host.ask("list")
+    assert len(host.listed) == (BUSY_GUESTS - 1) * SONGS_EACH
+    playing = host.listed[0].split()[2]
+    await timed("ban", host.ask(f"ban {playing}"))
+    await timed("unban", host.ask(f"unban {playing}"))
+    await timed("play", host.ask("play"))
+
     await timed("list", guests[0].ask("list"))
-    assert len(guests[0].listed) == (BUSY_GUESTS - 1) * SONGS_EACH
+    assert len(guests[0].listed) == (BUSY_GUESTS - 2) * SONGS_EACH
     for watcher in watchers:
         await watcher.ask("time")
         assert watcher.screen() == guests[0].listed
-    for phone in watchers + guests:
+    for phone in watchers + guests + [host]:
         phone.writer.close()
 
 
 server = subprocess.Popen(
-    [os.environ["PROGRAM"], "--listen", f"127.0.0.1:{PORT}", "--names-per-address", str(GUESTS)],
+    [os.environ["PROGRAM"], "--listen", f"127.0.0.1:{PORT}", "--names-per-address", str(GUESTS)]
+    + ["--host-key", KEY],
     stdout=subprocess.PIPE,
 )
 try:
