@@ -25,9 +25,15 @@ pub fn UsedNames.has(self, address: Addr, key: Text) -> Bool {
   @keys.get(address) is some(keys) and keys.has(key)
 }
 
-pub fn UsedNames.has_anywhere(self, key: Text) -> Bool { @keys.any((_, keys) => keys.has(key)) }
+pub fn UsedNames.has_anywhere(self, key: Text) -> Bool {
+  claim result == any address: Addr { @has(address, key) }
+
+  @keys.any((_, keys) => keys.has(key))
+}
 
 pub fn UsedNames.has_any(self, address: Addr, wanted: Set<Text>) -> Bool {
+  claim result == any key: Text { @has(address, key) and wanted.has(key) }
+
   @keys.get(address) is some(keys) and keys.any(key => wanted.has(key))
 }
 

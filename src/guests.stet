@@ -48,6 +48,10 @@ pub type Roster {
     @guests.get(seat) is some(guest) and guest.token is not none and guest.away_since is none
   }
 
+  // Nobody is here under a banned name.
+  claim every guest in @guests { guest.token is none or not @banned.has(guest.name_key) }
+  claim every method except [ban, unban] { identical(@banned, old @banned) }
+
   // A change that's refused changes nothing.
   claim every method { succeeds or identical(self, old self) }
 
@@ -79,10 +83,16 @@ pub spec fn Roster.token_of(self, seat: Seat) -> Token? { (try @guests.get(seat)
 // When the last of a guest's phones dropped its connection.
 pub spec fn Roster.away_since(self, seat: Seat) -> Int? { (try @guests.get(seat)).away_since }
 
+// Whether this name is banned, or any that this address has joined under.
+pub spec fn Roster.bars(self, address: Addr, key: Text) -> Bool {
+  @banned.has(key) or any name: Text { @used_names.has(address, name) and @banned.has(name) }
+}
+
 // Whether two rosters are the same, apart from what their tokens are.
 pub spec fn differ_only_in_tokens(one: Roster, other: Roster) -> Bool {
   every phone: PhoneId { one.seat_of(phone) == other.seat_of(phone) }
     and identical(one.used_names, other.used_names)
+    and identical(one.banned, other.banned)
     and one.guests.size == other.guests.size
     and every seat, guest in one.guests {
       guest == Guest { ..other.guests[seat], token: guest.token }
@@ -157,7 +167,11 @@ pub fn Roster.known_key(self, name: Name) -> Text {
 
 pub fn Roster.is_banned(self, key: Text) -> Bool { @banned.has(key) }
 
-pub fn Roster.ban(edit self, key: Text) { @banned.edit_value(keys => _ = keys.add(key)) }
+pub fn Roster.ban(edit self, key: Text) {
+  proved require every seat: Seat { @holder(seat) != key or @token_of(seat) is none }
+
+  @banned.edit_value(keys => _ = keys.add(key))
+}
 
 pub fn Roster.unban(edit self, key: Text) { @banned.edit_value(keys => _ = keys.swap_remove(key)) }
 
@@ -188,6 +202,9 @@ pub fn Roster.join(
   claim if succeeds and @seat_of(phone) is some(seat) { @name_of(seat) == name }
   claim if succeeds { is_counted(old @used_names, @used_names, address, key) }
 
+  // Only being a guest already comes before a ban, as a reason to refuse.
+  claim (fails :banned) == ((old self).seat_of(phone) is none and (old self).bars(address, key))
+
   // Another name's seat is only taken when every seat has been used.
   claim every seat: Seat {
     (old self).holder(seat) is none
@@ -201,7 +218,8 @@ pub fn Roster.join(
       succeeds
         == ((old self).token_of(seat) is none
           and free.has(seat)
-          and (old @used_names).allows(address, key))
+          and (old @used_names).allows(address, key)
+          and not (old self).bars(address, key))
     }
   }
 

@@ -129,7 +129,8 @@ pub fn Party.carry_out(
         succeeds
           == (roster.token_of(seat) is none
             and not lineup.songs.any(song => song.guest == seat)
-            and roster.used_names.allows(address, visible.key(name)))
+            and roster.used_names.allows(address, visible.key(name))
+            and not roster.bars(address, visible.key(name)))
       }
     }
   }
