@@ -40,6 +40,8 @@ pub type Roster {
   pub readonly used_names: Frozen<UsedNames>,  // It's shared, so that only a join copies it.
   pub readonly banned: Frozen<Set<Text>> = Frozen.of(Set()),  // the keys of the banned names
 } where guests.size <= max_guests
+  claim every guest in @guests { guest.name_key == visible.key(guest.name) }
+
   // No name has two seats, so a guest can't come back to a fresh one.
   claim @guests.all_distinct(guest => guest.name_key)
 

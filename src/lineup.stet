@@ -75,6 +75,9 @@ pub type Lineup {
     every voter: Seat { keeps_votes(old self, self, voter) }
   }
 
+  // Only a vote adds one.
+  claim every pub method except [vote] { has_no_new_votes(old self, self) }
+
   // Unless a song comes or goes, a guest's songs only move if a vote for one of them has changed.
   claim every pub method {
     @songs.size != old @songs.size or moves_only_for_votes(old self, self)
@@ -95,6 +98,14 @@ spec fn plays_on(before: Lineup, after: Lineup) -> Bool {
 pub spec fn keeps_votes(before: Lineup, after: Lineup, voter: Seat) -> Bool {
   every song in after.songs {
     after.votes.has(song.id, voter) == before.votes.has(song.id, voter)
+  }
+}
+
+pub spec fn has_no_new_votes(before: Lineup, after: Lineup) -> Bool {
+  every id: SongId {
+    every voter: Seat {
+      before.votes.has(id, voter) or not after.votes.has(id, voter)
+    }
   }
 }
 

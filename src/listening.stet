@@ -110,3 +110,12 @@ pub proof fn next_is_within_lead(lineup: Lineup) {
     }
   }
 }
+
+// Two fair changes make one, if the first leaves the playing song alone and the second adds no
+// song.
+pub proof fn fair_changes_combine(first: Lineup, middle: Lineup, last: Lineup) {
+  require is_fair_change(first, middle) and is_fair_change(middle, last)
+  require middle.songs.first() == first.songs.first() and middle.started_at == first.started_at
+  require every guest: Seat { is_waiting(middle, guest) or not is_waiting(last, guest) }
+  claim is_fair_change(first, last)
+}

@@ -1,16 +1,17 @@
 // The guests and their queue, and who may do what to it. Nothing here waits or reads a clock.
 import addr { Addr }
 import ./addresses { NameLimit, is_counted }
+import ./fairness { is_fair }
 import ./guests { Name, PhoneId, Roster, Seat, Token, has_joined }
 import ./hosts { Host }
-import ./lineup { Lineup, keeps_votes }
+import ./lineup { Lineup, has_no_new_votes, keeps_votes }
 import ./listening { is_fair_change }
 import ./refusal { Refusal }
 import ./requests { Change, Command }
 import ./songs { Song, SongId, Track }
 import ./visible
 
-part hosting, secrecy
+part hosting, secrecy, proofs/hosting
 
 // The lineup is shared, so that a change to the roster alone doesn't copy the queue.
 pub type Party { roster: Roster, pub readonly lineup: Frozen<Lineup> }
@@ -44,6 +45,22 @@ pub type Party { roster: Roster, pub readonly lineup: Frozen<Lineup> }
     }
   }
 
+  // A banned name has no song in the queue, and every song is listed under its own guest's name.
+  claim every song in @lineup.songs {
+    not @roster.banned.has(visible.key(song.credits.added_by))
+      and @roster.holder(song.guest) == visible.key(song.credits.added_by)
+  }
+
+  // Nor has it a vote, since only a guest who is here has any.
+  claim every seat: Seat {
+    @roster.token_of(seat) is not none or every id: SongId { not @lineup.votes.has(id, seat) }
+  }
+
+  // Only a host's command begins or ends a pause or a ban.
+  claim every pub method except [obey] {
+    @lineup.paused_at == old @lineup.paused_at and identical(@roster.banned, old @roster.banned)
+  }
+
 spec fn Party.is_spare(self, seat: Seat) -> Bool {
   @roster.token_of(seat) is none
     and not @lineup.songs.any(song => song.guest == seat)
@@ -75,6 +92,7 @@ spec fn stays(before: Roster, after: Roster, guest: Seat) -> Bool {
 
 pub fn Party.new(names_per_address: NameLimit) -> Party {
   claim result.roster.used_names.limit == names_per_address
+  claim result.lineup.paused_at is none and result.roster.banned.is_empty()
 
   Party { roster: Roster(names_per_address), lineup: Frozen.of(Lineup()) }
 }
@@ -134,6 +152,10 @@ pub fn Party.carry_out(
       }
     }
   }
+
+  // No join gets past a ban, and nobody else is told that they're banned.
+  claim (fails :banned)
+    == (change is :join(name) and own_seat is none and roster.bars(address, visible.key(name)))
 
   // Every join counts against the address that it came from, and no other request does.
   claim if succeeds and change is :join(name) {

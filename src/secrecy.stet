@@ -82,3 +82,60 @@ fn agree_on_leave(
   one.outcome(phone, address, :leave, token, now)
     == other.outcome(phone, address, :leave, token, now)
 }
+
+// The same holds of a host's commands.
+pub fn commands_keep_tokens_secret(
+  edit one: Party,
+  edit other: Party,
+  host: Host,
+  command: Command,
+  now: Int,
+) -> Bool {
+  proved require look_alike(one, other)
+  claim succeeds and result and look_alike(one, other)
+
+  match command {
+    :ban(name) => agree_on_ban(edit one, edit other, host, name, now)
+    else => one.refusal_of(host, command, now) == other.refusal_of(host, command, now)
+  }
+}
+
+fn agree_on_ban(edit one: Party, edit other: Party, host: Host, name: Name, now: Int) -> Bool {
+  proved require look_alike(one, other)
+  claim succeeds and result and look_alike(one, other)
+
+  ban_both(one, other, visible.key(name), now)
+  one.refusal_of(host, :ban(name), now) == other.refusal_of(host, :ban(name), now)
+}
+
+// The body only leads the prover through a ban, a part at a time.
+fn ban_both(one: Party, other: Party, key: Text, now: Int) {
+  proved require look_alike(one, other)
+  claim succeeds and look_alike(one.with_ban(key, now), other.with_ban(key, now))
+
+  proof guests.tokens_decide_nothing(one.roster, other.roster)
+  prove one.roster.find_seat(key) == other.roster.find_seat(key)
+  first = one.with_ban(key, now)
+  second = other.with_ban(key, now)
+  prove identical(first.lineup, second.lineup)
+  prove identical(first.roster.banned, second.roster.banned)
+  if one.roster.find_seat(key) is some(seat) {
+    var left = copy one.roster, other_left = copy other.roster
+    left.leave(seat)
+    other_left.leave(seat)
+    prove guests.differ_only_in_tokens(left, other_left)
+  }
+
+  prove guests.differ_only_in_tokens(first.roster, second.roster)
+}
+
+fn Party.with_ban(self, key: Text, now: Int) -> Party {
+  var party = copy self
+  party.ban(key, now)
+  party
+}
+
+fn Party.refusal_of(edit self, host: Host, command: Command, now: Int) -> Refusal? {
+  @obey(host, command, now) catch refusal { return refusal }
+  none
+}

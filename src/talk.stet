@@ -99,6 +99,17 @@ fn Phone.run(
     phone == old @id and address == old @address and request == :change(change)
   }
 
+  // Only a connection that has given the key can give a command.
+  claim before Party.obey(_, _, command, _) {
+    old @host is not none and request == :command(command)
+  }
+
+  claim (@host is not none)
+    == (old @host is not none or (request is :host(key) and door.opens_to(key)))
+
+  // `admit` is the only way to learn anything of the key, and it's only asked about a given one.
+  claim before Door.admit(_, given) { request == :host(given) }
+
   match request {
     :change(change) => {
       new_token = codec.hex(Random.bytes(16))
