@@ -127,6 +127,8 @@ artist or a title 256, and a line 1,024.
 
 ## What's proved
 A guest here means a name. The proofs are about calls that return, so they don't rule out a panic.
+What they say of time and of the queue holds with a host too, whose `remove` and `ban` count as
+withdrawing and leaving.
 
 **Sharing the time**
 - A guest is charged for just what was heard of their songs, even one that's cut short. Their time
@@ -155,11 +157,11 @@ A guest here means a name. The proofs are about calls that return, so they don't
 - No two songs have the same id, and no id is used again.
 - An update's `add`, `move` and `drop` steps turn the old order into the new, and a phone can take
   each as it comes. The update has a line for each, in order. Comparing two queues gives an update
-  whenever the order, a count of votes or the first start time differs.
+  whenever the order, a count of votes, the first start time or the pause differs.
 - That's as far as it goes. How the lines are spelled, the `votes` and `end` lines, the whole queue
   after `clear`, and getting each update to each phone once and in order are only tested.
 
-**Requests, once they've been parsed**
+**A guest's requests, once they've been parsed**
 - A request acts for the guest that its own connection speaks for. It leaves every other guest's
   songs, time, votes, token and connections as they were, though their songs may move.
 - A connection comes to speak for a guest only by joining under a free name, or by giving their token.
@@ -170,27 +172,45 @@ A guest here means a name. The proofs are about calls that return, so they don't
 - Only the guest who added a song can withdraw it. While it's in the queue, nobody can join under
   their name or get their seat.
 - Once their songs have gone, a guest who has left can come back under their name, from an address
-  that has used it or has a name to spare. They have the time that they had, plus what was heard of
-  their announced songs. The exception is if their seat has gone to a newcomer, which needs all 200
-  to have been used.
-- A guest who doesn't ask to leave stays until an hour after their last connection dropped.
+  that has used it or has a name to spare, unless a ban bars it. They have the time that they had,
+  plus what was heard of their announced songs. The exception is if their seat has gone to a
+  newcomer, which needs all 200 to have been used.
+- A guest who doesn't ask to leave, and isn't banned, stays until an hour after their last connection
+  dropped.
 - A request that changes the party would get the same reply, and leave the same queue, if the guests
-  had other tokens, unless it gives one of them. That says nothing of timing, or of guessing one.
+  had other tokens, unless it gives one of them. That says nothing of timing, or of guessing one. It holds
+  of a host's commands too.
+
+**A host's commands, once they've been parsed**
+- A request makes its connection a host just if it gives the key, and only a host's command is
+  carried out. Nothing else begins or ends a pause or a ban.
+- No song reaches its end during a pause. `pause` and `play` change nobody's time and move no song.
+  No change skips or repeats a part of the first song, going by START and AT, and a new one starts at
+  its beginning. A guest whose song a command cuts short is charged for what was heard, with no pause.
+- `remove` takes just that song, and `ban` just that name's songs, votes and token. Other guests keep
+  theirs, and their time, and a new next song is chosen fairly. `unban` gives nothing back.
+- Any name that has joined can be banned, and until it's unbanned it has no song or vote in the queue.
+  A join gets `error banned` exactly when the connection isn't a guest's yet, and the name is banned,
+  or one that the address has joined under.
+
+That the server never gives the key away isn't a proof. The compiler keeps it private to src/main.stet,
+which reads it, and src/hosts.stet, which only says whether a given key matches.
 
 ## What's only tested
 As well as what's named above: parsing, matching names, ranking by votes, keeping artists apart,
-breaking ties, which spare seat a newcomer gets, which reason a refusal gives, that an update has the
-fewest moves, that the party is given the right time, address and limit on names, that songs end and
-absent guests leave promptly, and the pace and time limits on connections. Each connection is told
-apart by a random 62-bit number, which is assumed to be its own. When a song ends, it's checked at run
-time that the clock hasn't gone back past its start.
+breaking ties, which spare seat a newcomer gets, which reason any other refusal gives, that an update
+has the fewest moves, the exact order after a `remove` or a `ban`, that a repeated command sends no
+update, that the party is given the right time, address, key and limit on names, that a new connection
+isn't a host, that songs end and absent guests leave promptly, and the pace and time limits on
+connections. Each connection is told apart by a random 62-bit number, which is assumed to be its own.
+When a song ends, it's checked at run time that the clock hasn't gone back past its start.
 
 Random parties are played from request lines and checked against a plain model, reply by reply, and
 the whole server is run on a simulated network and a real one.
 
 slow/largest_party.sh fills all 10,000 places. A change then takes about 10 ms, or 50 ms if every
-song has the same artist and length. Each address's names are kept for the whole party, and a join
-copies them, which takes about 3 ms once 30,000 addresses have joined.
+song has the same artist and length, and a ban up to twice that. Each address's names are kept for the
+whole party, and a join copies them, which takes about 3 ms once 30,000 addresses have joined.
 
 ## The source
 - **order** puts songs in order, and **fairness** says what a fair order is.
