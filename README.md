@@ -48,7 +48,8 @@ for silence, and if they join has an ordinary guest's share.
 - **`unban NAME`** ends that, though an address stays barred while any name that it has used is banned.
   It brings back no song, vote or token. The guest may join again as anyone who has left may.
 
-Each gets `ok`, or `error not_host` if it's well formed and isn't from a host. Repeating `pause`,
+From anyone else, these get `error not_host` if they're well formed. An unknown id gets
+`error no_such_song`, and a name that never joined `error no_such_guest`. Repeating `host`, `pause`,
 `play`, `ban` or `unban` changes nothing.
 
 **A ban has limits.** A new address with a new name gets past it. And it bars newcomers who share the
@@ -79,6 +80,7 @@ the most votes, or their oldest in a tie.
 - **It protects a guest only while they have a song waiting** behind the one that's playing. Someone
   who adds each song just as their last one plays has none when the next is chosen, so with short songs
   they may be heard far less than others. They aren't owed that time later.
+- **It trusts the hosts.** One who is also a guest can remove everyone else's songs.
 
 ## The protocol
 Requests and replies are lines of UTF-8. Each request is answered in order, with `ok …` or
