@@ -211,7 +211,7 @@ Random parties are played from request lines and checked against a plain model, 
 the whole server is run on a simulated network and a real one.
 
 slow/largest_party.sh fills all 10,000 places. A change then takes about 10 ms, or 50 ms if every
-song has the same artist and length, and a ban up to twice that. Each address's names are kept for the
+song has the same artist and length, and a ban two or three times that. Each address's names are kept for the
 whole party, and a join copies them, which takes about 3 ms once 30,000 addresses have joined.
 
 ## The source

@@ -1,4 +1,4 @@
-// The key that makes a connection a host. No other module can read it, print it or send it.
+// The key that makes a connection a host. No other module can get it back out of a Door.
 import sha256
 import ./refusal { Refusal }
 
