@@ -29,6 +29,9 @@ None.
     never gives the key away.
 16. A pause costs nobody any time, and no part of a song is lost or played twice.
 17. While a name is banned, it has no song or vote in the queue.
+18. Only the guest who added a song can change its length.
+19. A correction changes no other song's length, and nobody's votes.
+20. Every phone shows a corrected length, and the start times that follow from it.
 
 ## Other rules
 The owner has settled these:
@@ -41,8 +44,13 @@ The owner has settled these:
 - A restart begins a new party.
 
 The rest:
-- A song that's added to an empty queue starts at once, and each song ends at the length it was given,
-  not counting pauses.
+- A song that's added to an empty queue starts at once, and each song ends at the length it was last
+  given, not counting pauses.
+- A playing song may be corrected to less than has been heard. It then ends at once, or at `play` if
+  it's paused. Phones show the new length, but by rules 1 and 7 its guest is charged for all that was
+  heard, and the rest are ordered by that.
+- A correction doesn't go back over a time that was raised, or a next song that was chosen, by the old
+  length.
 - A guest who withdraws their song as it plays is charged for the part that was heard.
 - Each guest has one vote for each song, including their own. Repeating a vote changes nothing.
 - The same song may be added twice, so check the queue before retrying an `add` that got no reply.
@@ -63,5 +71,5 @@ The rest:
 - `host` with no key counts as a wrong key, and a wrong key closes even a host's connection.
 - A host who leaves as a guest, or is banned, is still a host. A barred address may still become one.
 - If a pause comes just as a song's length is up, that song may stay at the front until `play`. Its
-  guest is charged no more than its length.
+  guest isn't charged for running over.
 - Only joining ties an address to a name, so a ban doesn't bar one that has only resumed with its token.
