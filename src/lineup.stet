@@ -5,7 +5,7 @@ import ./guests { Name, Seat, max_guests }
 import ./listening { heard, is_fair_change, is_waiting }
 import ./order { Times }
 import ./refusal { Refusal }
-import ./songs { Song, SongId, Track }
+import ./songs { Length, Song, SongId, Track }
 import ./votes { Votes }
 
 // The quota is for each guest, so nobody can use up another's room.
@@ -168,12 +168,14 @@ pub fn Lineup.unpause(edit self, now: Int) {
 // When each song is expected to start.
 pub fn Lineup.start_times(self) -> List<Int> {
   claim result.size == @songs.size
-  claim every at, start in result { start == @started_at + @songs[..at].sum(song => song.length) }
+  claim every at, start in result {
+    start == @started_at + @songs[..at].sum(song => song.listed_length)
+  }
 
   var starts = List<Int>(), time = @started_at
   for song in @songs {
     starts.push(time)
-    time += song.length
+    time += song.listed_length
   }
 
   starts
@@ -280,6 +282,20 @@ pub fn Lineup.withdraw(edit self, guest: Seat, id: SongId, now: Int) {
   @votes.forget_song(id)
   @replan(@songs[..at] + @songs[at + 1..], min(at, announced), @times)
   prove if at == 1 { is_fair_change(old self, self) } by { listening.next_is_within_lead(self) }
+}
+
+// Corrects the length of one of a guest's own songs. That can't take back what has been heard of
+// it, or a guest could play a long song and pay for a short one.
+pub fn Lineup.correct(edit self, guest: Seat, id: SongId, length: Length, now: Int) {
+  at = @find(id)
+  song = @songs[at]
+  if song.guest != guest { fail Refusal.not_yours }
+  if song.listed_length == length { return }
+
+  played = if at == 0 { min(@music_time(now) - @started_at, song.length) } else { 0 }
+  var songs = copy @songs
+  songs[at] = Song { ..song, length: max(length, played), listed_length: length }
+  @replan(songs, announced, @times)
 }
 
 // Removes a guest's votes, and those of their songs that haven't been announced.

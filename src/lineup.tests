@@ -261,3 +261,70 @@ test "a song whose length was up as the pause began waits too, and costs only it
   lineup.advance(10 * minute)
   expect lineup.start_times() == [10 * minute] and lineup.times[ann] == 3 * minute
 }
+
+test "only its guest can correct a song's length" {
+  var lineup = Lineup()
+  lineup.add_songs(ann, 3)
+  expect lineup.correct(bob, each(1..=3), each(minute, 3 * minute), 0) fails :not_yours
+  expect lineup.correct(ann, 4, minute, 0) fails :no_such_song
+}
+
+test "a playing song that's corrected goes on to its new end, and costs its new length" {
+  length = each(2 * minute, 20 * minute)
+  var lineup = Lineup()
+  lineup.add_songs(ann, 2)
+  lineup.correct(ann, 1, length, minute)
+  expect lineup.start_times() == [0, length] and lineup.ends_at() == length
+
+  lineup.play(1)
+  expect lineup.times[ann] == length
+}
+
+test "a song that's corrected to less than was heard is over, and costs all that was heard" {
+  var lineup = Lineup()
+  lineup.add_songs(ann, 2, 20m)
+  lineup.correct(ann, 1, minute, 19 * minute)
+  lineup.correct(ann, 1, each(1_000, minute, 2 * minute), 19 * minute)
+  match each("ends", "is withdrawn") {
+    "ends" => lineup.advance(19 * minute)
+    else => lineup.withdraw(ann, 1, 19 * minute)
+  }
+
+  expect lineup.start_times() == [19 * minute] and lineup.times[ann] == 19 * minute
+}
+
+test "during a pause, such a song waits, and wins its guest no turn" {
+  var lineup = Lineup()
+  lineup.add_songs(ann, 3, 20m)
+  lineup.add_songs(bob, 2)
+  lineup.pause(19 * minute)
+  lineup.correct(ann, 1, 1_000, 25 * minute)
+  lineup.advance(25 * minute)
+  lineup.withdraw(ann, 2, 25 * minute)
+  lineup.vote(bob, 3, true)
+  expect lineup.ids() == [1, 4, 5, 3] and lineup.start_times()[..2] == [0, 1_000]
+
+  lineup.unpause(30 * minute)
+  lineup.advance(30 * minute)
+  expect lineup.ids() == [4, 5, 3] and lineup.times[ann] == 19 * minute
+}
+
+test "a slip that's put right during a pause loses none of the song" {
+  var lineup = Lineup()
+  lineup.add_songs(ann, 1)
+  lineup.pause(2 * minute)
+  lineup.correct(ann, 1, 1_000, 5 * minute)
+  lineup.correct(ann, 1, 4 * minute, 6 * minute)
+  lineup.unpause(10 * minute)
+  expect lineup.ends_at() == 12 * minute
+}
+
+test "lengthening the announced songs puts a guest forty minutes ahead, and no more" {
+  var lineup = Lineup()
+  lineup.add_songs(ann, 5, 1s)
+  lineup.add_songs(bob, 50, 1m)
+  for id in 1..=5 { lineup.correct(ann, id, 20 * minute, 0) }
+  lineup.play(2)
+  expect lineup.times[ann] - lineup.times[bob] == 40 * minute
+  expect lineup.turns()[..40].all(guest => guest == bob)
+}

@@ -7,7 +7,7 @@ import ./songs { Song, SongId }
 fn describe(lineup: Lineup, song: Song) -> Text {
   credits = song.credits
   votes = lineup.votes.count(song.id)
-  "{credits.added_by} {song.length / 1_000} {votes} {credits.artist} | {credits.title}"
+  "{credits.added_by} {song.listed_length / 1_000} {votes} {credits.artist} | {credits.title}"
 }
 
 // A line of the reply to `list`.
