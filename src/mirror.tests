@@ -46,6 +46,7 @@ pub fn Mirror.follow(edit self, text: Str) {
         @put_after(after, row)
       }
       ["votes", id, votes] => @rows[@place_of(id)].votes = number(votes)
+      ["length", id, seconds] => @rows[@place_of(id)].seconds = number(seconds)
       ["end", version, started_at] => @end(version, started_at, none)
       ["end", version, started_at, "paused", at] => @end(version, started_at, number(at))
       ["ok", ..] | ["error", _] => {}

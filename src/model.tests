@@ -8,7 +8,11 @@ pub data Entry {
   seconds: Int,
   artist: Text,
   voters: Set<Int> = Set(),
+  heard: Int = 0,  // how much had played when its length was last corrected
 }
+
+// What its guest will have been charged once it ends.
+pub fn Entry.cost(self) -> Int { max(@seconds * 1_000, @heard) }
 
 pub data Model {
   queue: List<Entry> = [],
@@ -28,8 +32,7 @@ fn Model.arrange(edit self, fixed: Int, only: Int? = none) {
       waiting.filter(entry => only is none or entry.guest == only or entry.id == first_other)
     best = choices.min_by(
       entry => (
-        @had[entry.guest]
-          + @queue.filter(it => it.guest == entry.guest).sum(it => it.seconds * 1_000),
+        @had[entry.guest] + @queue.filter(it => it.guest == entry.guest).sum(it => it.cost()),
         @queue.last()?.artist == entry.artist,
         entry.guest,
         -entry.voters.size,
@@ -46,7 +49,7 @@ fn Model.arrange(edit self, fixed: Int, only: Int? = none) {
 pub fn Model.add(edit self, guest: Int, name: Str, seconds: Int, artist: Str, now: Int) {
   own = @queue.filter(entry => entry.guest == guest)
   if own.all(entry => entry.id == @queue[0].id) {
-    @had[guest] = max(@had[guest], @level - own.sum(entry => entry.seconds * 1_000))
+    @had[guest] = max(@had[guest], @level - own.sum(entry => entry.cost()))
   }
 
   if @queue.is_empty() { @started_at = @paused_at else now }
@@ -69,6 +72,13 @@ pub fn Model.vote(edit self, voter: Int, at: Int, is_for: Bool) {
   if @queue[at].voters.has(voter) == is_for { return }
   if is_for { _ = @queue[at].voters.add(voter) } else { _ = @queue[at].voters.swap_remove(voter) }
   if at >= 2 { @arrange(2, only: @queue[at].guest) }
+}
+
+pub fn Model.correct(edit self, at: Int, seconds: Int, now: Int) {
+  if @queue[at].seconds == seconds { return }
+  @queue[at].seconds = seconds
+  if at == 0 { @queue[at].heard = (@paused_at else now) - @started_at }
+  @arrange(2)
 }
 
 pub fn Model.leave(edit self, guest: Int) {

@@ -83,6 +83,19 @@ fn vote_lines(before: Lineup, after: Lineup) -> Text {
   text
 }
 
+// A new song's length is in its `add` line.
+fn length_lines(before: Lineup, after: Lineup) -> Text {
+  old_lengths = Map.of(before.songs, song => (song.id, song.listed_length))
+  var text = ""
+  for song in after.songs {
+    if old_lengths.get(song.id) is some(length) and length != song.listed_length {
+      text.add("length {song.id} {song.listed_length / 1_000}\n")
+    }
+  }
+
+  text
+}
+
 // Returns what turns a copy of `before` into a copy of `after`, or none if they look the same.
 pub fn update(before: Lineup, after: Lineup, version: Int) -> Text? {
   // It begins with the lines for the steps that lead to the new order.
@@ -98,7 +111,9 @@ pub fn update(before: Lineup, after: Lineup, version: Int) -> Text? {
       and same_votes(before, after, after.songs)
   }
 
-  text = step_lines(after, moves.between(ids(before), ids(after))) + vote_lines(before, after)
+  text = step_lines(after, moves.between(ids(before), ids(after)))
+    + vote_lines(before, after)
+    + length_lines(before, after)
   has_same_timing = after.started_at == before.started_at and after.paused_at == before.paused_at
   if text.is_empty() and has_same_timing { return none }
   text + end(after, version)

@@ -8,7 +8,7 @@ import ./songs { Track }
 // common.
 fn take_step(edit lineup: Lineup, edit model: Model, edit rng: random.Rng, edit now: Int) {
   guest = rng.below(4)
-  action = if model.queue.is_empty() { 0 } else { rng.below(20) }
+  action = if model.queue.is_empty() { 0 } else { rng.below(24) }
   if action < 8 {
     seconds = [60, 60, 120, 181, 1_200][rng.below(5)]
     artist = ["A", "B", "C"][rng.below(3)]
@@ -18,7 +18,7 @@ fn take_step(edit lineup: Lineup, edit model: Model, edit rng: random.Rng, edit 
 
   at = rng.below(model.queue.size)
   entry = model.queue[at]
-  time_left = model.started_at + model.queue[0].seconds * 1_000 - now
+  time_left = model.started_at + model.queue[0].cost() - now
   match action {
     8..=13 => {
       lineup.vote(guest, entry.id, action < 12)
@@ -33,6 +33,12 @@ fn take_step(edit lineup: Lineup, edit model: Model, edit rng: random.Rng, edit 
       lineup.leave(guest)
       model.leave(guest)
     }
+    17..=20 => {
+      now += time_left / 3
+      seconds = [1, 60, 120, 181, 1_200][rng.below(5)]
+      lineup.correct(entry.guest, entry.id, seconds * 1_000, now)
+      model.correct(at, seconds, now)
+    }
     else => {
       now += time_left
       lineup.advance(now)
@@ -43,7 +49,7 @@ fn take_step(edit lineup: Lineup, edit model: Model, edit rng: random.Rng, edit 
 
 test "a phone shows what the model expects after every change" (seed: u32) {
   var lineup = Lineup(), model = Model {}, phone = Mirror(), rng = random.new(seed), now = 0
-  for version in 1..=100 {
+  for version in 1..=120 {
     before = lineup
     take_step(edit lineup, edit model, edit rng, edit now)
     if update(before, lineup, version) is some(text) { phone.follow(text) }
