@@ -66,7 +66,11 @@ the most votes, or their oldest in a tie.
 - If that would be the same artist twice running, they play their best song by another artist. If
   guests are level, the turn goes to one who has such a song, and then to the first to have arrived.
 - A vote moves only the songs of the guest who added that song. If it leaves one artist's songs
-  together, the server tries to part them when a song is next added or removed.
+  together, the server tries to part them when a song is next added, removed or corrected.
+- A song whose length is corrected keeps its id, its votes and its age. The first two songs stay put,
+  and the rest are ordered afresh. Giving the length that it already has changes nothing.
+- A playing song that's corrected to less than has been heard ends at once, or at `play` if it's
+  paused. All that was heard still counts as its guest's time.
 - Nobody saves up time while they have no song waiting behind the one that's playing. When they add
   one, their time is raised to the party's level, less the whole length of the playing song if it's
   theirs. Nobody's time is ever lowered.
@@ -93,6 +97,7 @@ which starts at 0. A phone can set its own by NOW.
 | `resume TOKEN` | `ok NAME` | Speaks for that guest on a new connection |
 | `add SECONDS ARTIST \| TITLE` | `ok ID` | Adds a song |
 | `withdraw ID` | `ok` | Removes one of your songs, even as it plays |
+| `length ID SECONDS` | `ok` | Corrects the length of one of your songs, even as it plays |
 | `vote ID`, `unvote ID` | `ok` | Casts your vote for a song, or takes it back |
 | `leave` | `ok` | Removes your votes, and your songs that aren't playing or next |
 | `host KEY` | `ok` | Makes this connection a host |
@@ -111,6 +116,7 @@ Apply them in order, and redraw at the `end`. AFTER is the song that it goes beh
     move ID AFTER
     drop ID
     votes ID VOTES
+    length ID SECONDS
     end VERSION START       the first song began at START, and each other starts as the one before ends
 
 `pause` and `play` each send an update. During a pause, every update ends `end VERSION START paused AT`,

@@ -10,6 +10,7 @@ pub type Ask =
   | leave
   | add(seconds: Int, artist: Text)
   | withdraw(Int)
+  | length(id: Int, seconds: Int)
   | vote(id: Int, is_for: Bool)
 
 pub fn Ask.line(self) -> Text {
@@ -19,6 +20,7 @@ pub fn Ask.line(self) -> Text {
     :leave => "leave"
     :add(seconds, artist) => "add {seconds} {artist} | t"
     :withdraw(id) => "withdraw {id}"
+    :length(id, seconds) => "length {id} {seconds}"
     :vote(id, is_for) => if is_for { "vote {id}" } else { "unvote {id}" }
   }
 }
@@ -77,6 +79,11 @@ pub fn PartyModel.reply(edit self, phone: Int, address: Int, ask: Ask, now: Int)
       at = @music.queue.find_where(entry => entry.id == id) else return "error no_such_song"
       if @music.queue[at].guest != guest { return "error not_yours" }
       @music.remove(at, now)
+    }
+    :length(id, seconds) => {
+      at = @music.queue.find_where(entry => entry.id == id) else return "error no_such_song"
+      if @music.queue[at].guest != guest { return "error not_yours" }
+      @music.correct(at, seconds, now)
     }
     :vote(id, is_for) => {
       at = @music.queue.find_where(entry => entry.id == id) else return "error no_such_song"
@@ -169,7 +176,7 @@ pub fn PartyModel.hang_up(edit self, phone: Int, now: Int) {
 pub fn PartyModel.wait_until(edit self, time: Int) {
   loop {
     playing = if @music.paused_at is none { @music.queue.first() } else { none }
-    song_ends = playing.map(entry => @music.started_at + entry.seconds * 1_000)
+    song_ends = playing.map(entry => @music.started_at + entry.cost())
     absent = List
       .filled_by(@people.size, guest => guest)
       .filter(guest => @people[guest].is_here and @people[guest].phones.is_empty())

@@ -8,7 +8,7 @@ import ./lineup { Lineup, has_no_new_votes, keeps_votes }
 import ./listening { is_fair_change }
 import ./refusal { Refusal }
 import ./requests { Change, Command }
-import ./songs { Song, SongId, Track }
+import ./songs { Length, Song, SongId, Track }
 import ./visible
 
 part hosting, secrecy, proofs/hosting
@@ -227,6 +227,7 @@ pub fn Party.carry_out(
     :add(track) => return "ok {@add(phone, track, now)}"
     :leave => @leave(phone)
     :withdraw(id) => @withdraw(phone, id, now)
+    :correct(id, length) => @correct(phone, id, length, now)
     :vote(id, is_for) => @vote(phone, id, is_for)
   }
 
@@ -268,6 +269,11 @@ fn Party.vote(edit self, phone: PhoneId, id: SongId, is_for: Bool) {
 fn Party.withdraw(edit self, phone: PhoneId, id: SongId, now: Int) {
   guest = @seat_of(phone)
   @lineup.edit_value(lineup => lineup.withdraw(guest, id, now))
+}
+
+fn Party.correct(edit self, phone: PhoneId, id: SongId, length: Length, now: Int) {
+  guest = @seat_of(phone)
+  @lineup.edit_value(lineup => lineup.correct(guest, id, length, now))
 }
 
 // Does one thing that has come due, if there is any.

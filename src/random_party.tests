@@ -68,13 +68,16 @@ fn Run.draw_id(edit self) -> Int {
   @model.music.queue.get(@rng.below(@model.music.queue.size + 1))?.id else @rng.below(9)
 }
 
+// A second is often less than has been heard.
+fn Run.draw_correction(edit self) -> Int { [1, 60, 120, 181, 1_200][@rng.below(5)] }
+
 // There are few names, lengths and artists, so that clashes and ties are common. A phone usually
 // asks for something that it may do.
 fn Run.draw_ask(edit self, phone: Int) -> Ask {
   is_signing_in = @party.has_phone(PhoneId(phone)) == (@rng.below(12) == 0)
   id = @draw_id()
-  match (is_signing_in, @rng.below(20)) {
-    (true, 0..=13) => {
+  match (is_signing_in, @rng.below(26)) {
+    (true, 0..=17) => {
       token = "token{@tokens.size}"
       @tokens.push(token)
       :join(@draw_name(), token)
@@ -83,6 +86,8 @@ fn Run.draw_ask(edit self, phone: Int) -> Ask {
     (false, 0..=9) => :add([60, 60, 120, 181, 1_200][@rng.below(5)], ["A", "B", "C"][@rng.below(3)])
     (false, 10..=14) => :vote(id, @rng.below(4) > 0)
     (false, 15..=17) => :withdraw(id)
+    (false, 18..=20) => :length(id, @draw_correction())
+    (false, 21..=23) => :length(@model.music.queue.first()?.id else id, @draw_correction())
     (false, _) => :leave
   }
 }
@@ -129,7 +134,7 @@ fn play_party(
     run.send(100 + i, 100 + i, :join("bystander{i}", "secret{i}"))
   }
 
-  for version in 1..=200 {
+  for version in 1..=240 {
     before = run.party.lineup
     if has_host and run.rng.below(5) == 0 {
       run.send_as_host(run.draw_host_ask())
@@ -168,7 +173,7 @@ test "the random parties have each request accepted, and refused for each common
     replies.add_all(play_party(u32(seed), bystanders: 197, has_host: true))
   }
 
-  accepted = "join resume leave add withdraw vote unvote pause play remove ban unban"
+  accepted = "join resume leave add withdraw length vote unvote pause play remove ban unban"
   refused = "name_taken party_full too_many_names already_joined bad_token "
     + "not_joined no_such_song not_yours no_such_guest banned"
   for word in accepted.words() { expect replies.has("ok {word}") }

@@ -12,6 +12,7 @@ pub type Change =
   | leave
   | add(Track)
   | withdraw(SongId)
+  | correct(id: SongId, length: Length)
   | vote(id: SongId, is_for: Bool)
 
 // What only a host may ask for.
@@ -27,6 +28,7 @@ pub fn parse(line: [u8]) -> Request {
     "leave" => without_arguments(:change(:leave), arguments)
     "add" => :change(:add(parse_track(arguments)))
     "withdraw" => :change(:withdraw(parse_id(arguments)))
+    "length" => :change(parse_correction(arguments))
     "vote" => :change(:vote(parse_id(arguments), true))
     "unvote" => :change(:vote(parse_id(arguments), false))
     "host" => :host(arguments)
@@ -60,6 +62,13 @@ fn parse_track(text: Str) -> Track {
     artist: parse_label(artist) else fail Refusal.bad_artist,
     length: parse_length(seconds) else fail Refusal.bad_length,
   }
+}
+
+// Reads `ID SECONDS`.
+fn parse_correction(text: Str) -> Change {
+  (id, rest) = text.cut(' ')
+  seconds = (rest else fail Refusal.bad_arguments).trim()
+  :correct(parse_id(id), parse_length(seconds) else fail Refusal.bad_length)
 }
 
 fn parse_label(text: Str) -> Label? { Label.of(unicode.trim(text)) }

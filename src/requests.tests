@@ -28,7 +28,12 @@ expect parse("add 1200 a | b") is :change(:add(Track { length: 1_200_000, .. }))
 test "a length is from a second to twenty minutes" {
   seconds = each("0", "-5", "1201", "3:35", "9223372036854775807", "99999999999999999999")
   expect parse("add {seconds} ABBA | Waterloo") fails :bad_length
+  expect parse("length 7 {seconds}") fails :bad_length
 }
+
+expect parse("length 7 1") == :change(:correct(7, 1_000))
+expect parse(" length  7  1200 ") == :change(:correct(7, 1_200_000))
+expect parse(each("length 7 ", "length x 0")) fails :bad_arguments
 
 test "a title is safe to show" {
   title = each("", " ", "a\rdrop 1", "a\u{2028}b", "\u{1b}[2J", "a".repeat(257))
@@ -36,5 +41,7 @@ test "a title is safe to show" {
 }
 
 test "any line is parsed or refused" (command: Text, arguments: List<u8>) {
-  _ = parse(concat([each("add ", "add 1 ", "join ", command), arguments])) catch _ { return }
+  _ = parse(concat([each("add ", "add 1 ", "join ", "length 1 ", command), arguments])) catch _ {
+    return
+  }
 }
