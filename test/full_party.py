@@ -56,6 +56,8 @@ class Phone:
             del self.songs[rest]
         elif word == "votes":
             self.songs[fields[0]][2] = fields[1]
+        elif word == "length":
+            self.songs[fields[0]][1] = fields[1]
         else:
             assert word == "end", word
             self.started_at = int(fields[1])
@@ -150,6 +152,9 @@ async def party():
     votes = [guest.ask(f"vote {rng.choice(rng.choice(busy).ids)}") for guest in guests]
     await timed("everyone voting", asyncio.gather(*votes))
     await timed("unvote", guests[1].ask(f"unvote {guests[2].ids[-1]}"))
+    await timed("length", guests[2].ask(f"length {guests[2].ids[1]} 600"))
+    lengths = [guest.ask(f"length {guest.ids[2]} {rng.randint(600, 899)}") for guest in busy]
+    await timed("everyone correcting", asyncio.gather(*lengths))
     await timed("withdraw", guests[0].ask(f"withdraw {guests[0].ids[0]}"))
     await timed("add", guests[0].ask(new_song(rng)))
     await timed("resume", watchers[2].ask(f"resume {tokens[BUSY_GUESTS - 1]}"))
