@@ -55,14 +55,23 @@ pub proof fn nobody_takes_over(songs: [Song], fixed: Size, times: Times, at: Siz
 // Two of the longest songs, since that many can be announced before a guest adds their own.
 pub const max_lead = 40 * 60 * 1_000
 
-// Nobody is too far ahead of a guest who has one of these songs. Nor will the first `fixed` songs
+// The most that these songs can cost a guest, however they correct their lengths.
+spec fn longest_for(songs: [Song], guest: Seat) -> Int {
+  claim result >= length_for(songs, guest)
+
+  songs.sum(song => if song.guest == guest { 20 * 60 * 1_000 } else { 0 })
+}
+
+// Nobody is too far ahead of a guest who has one of these songs. Nor can the first `fixed` songs
 // take anyone too far ahead of a guest who is waiting.
 pub spec fn is_within_lead(songs: [Song], fixed: Size, times: Times) -> Bool {
+  opaque
   every at, song in songs {
     every guest: Seat {
       times[guest] <= times[song.guest] + max_lead
         and (at == 0
-          or time_after(songs.first_items(fixed), times, guest) <= times[song.guest] + max_lead)
+          or times[guest] + longest_for(songs.first_items(fixed), guest)
+            <= times[song.guest] + max_lead)
     }
   }
 }

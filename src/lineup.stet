@@ -28,11 +28,15 @@ pub type Lineup {
   // Requests and updates name a song by its id, and an update uses 0 for the front of the queue.
   claim @last_id >= 0 and has_own_ids(@songs, @last_id)
 
-  // No id is ever used again, even once its song has gone.
-  claim every method except [replan] {
+  // No id is ever used again, even once its song has gone. Only `correct` changes a song, and it
+  // says how. It also says that the first two keep their places.
+  claim every method except [correct, replan] {
     @last_id >= old @last_id
       and every song in @songs { (old @songs).has(song) or song.id > old @last_id }
   }
+
+  // A song plays for the length that the phones show, unless more than that has been heard already.
+  claim plays_as_listed(@songs)
 
   // A guest is charged for just what was heard of their songs. `add` says when it raises a time.
   claim every pub method except [add] {
@@ -65,10 +69,10 @@ pub type Lineup {
 
   // The song that's playing plays on. `withdraw` and `advance` each say when they end it, and
   // `unpause` how far it moves the start.
-  claim every pub method except [withdraw, advance, unpause] { plays_on(old self, self) }
+  claim every pub method except [withdraw, advance, unpause, correct] { plays_on(old self, self) }
 
   // The song announced as next stays next, or begins to play, unless it's withdrawn.
-  claim every method except [withdraw, replan] { keeps_next(old @songs, @songs) }
+  claim every method except [withdraw, correct, replan] { keeps_next(old @songs, @songs) }
 
   // A song keeps its votes for as long as it's in the queue, unless a voter changes their own.
   claim every pub method except [vote, leave] {
@@ -78,8 +82,9 @@ pub type Lineup {
   // Only a vote adds one.
   claim every pub method except [vote] { has_no_new_votes(old self, self) }
 
-  // Unless a song comes or goes, a guest's songs only move if a vote for one of them has changed.
-  claim every pub method {
+  // Unless a song comes, goes or is corrected, a guest's songs only move if a vote for one of them
+  // has changed.
+  claim every pub method except [correct] {
     @songs.size != old @songs.size or moves_only_for_votes(old self, self)
   }
 
@@ -88,6 +93,14 @@ pub type Lineup {
 
 spec fn has_own_ids(songs: [Song], last_id: SongId) -> Bool {
   songs.all_distinct(song => song.id) and every song in songs { 1 <= song.id <= last_id }
+}
+
+spec fn plays_as_listed(songs: [Song]) -> Bool {
+  opaque
+  every song in songs {
+    song.length == song.listed_length
+      or (song.length > song.listed_length and song == songs.first())
+  }
 }
 
 spec fn plays_on(before: Lineup, after: Lineup) -> Bool {
@@ -137,10 +150,33 @@ spec fn keeps_next(before: [Song], after: [Song]) -> Bool {
   before.size < 2 or after.first_items(2) == before[..2] or after.first() == before[1]
 }
 
+// Whether one song now has this length, and the queue has the same songs otherwise. The first two
+// keep their places, and what has been heard of the first still counts.
+pub spec fn is_corrected(
+  before: Lineup,
+  after: Lineup,
+  id: SongId,
+  length: Length,
+  now: Int,
+) -> Bool {
+  opaque
+  at = before.songs.find_where(song => song.id == id) else return false
+  song = before.songs[at]
+  if song.listed_length == length { return identical(after, before) }
+  plays_for = if at == 0 { max(length, before.played(now)) } else { length }
+  songs = before.songs.with_item_at(at, Song { ..song, length: plays_for, listed_length: length })
+  is_permutation(after.songs, songs) and after.songs.first_items(2) == songs.first_items(2)
+}
+
 pub fn Lineup.new() -> Lineup { Lineup {} }
 
 // How far the speakers have got into the first song, going by what they're told.
 pub spec fn Lineup.position(self, now: Int) -> Int { (@paused_at else now) - @started_at }
+
+// What the first song would cost its guest if it ended now.
+pub spec fn Lineup.played(self, now: Int) -> Int {
+  min(@position(now), @songs.first()?.length else 0)
+}
 
 // No song reaches its end during a pause.
 pub spec fn Lineup.is_over(self, first: Song, now: Int) -> Bool {
@@ -224,6 +260,8 @@ fn Lineup.time_on_adding(self, guest: Seat) -> Int {
 }
 
 pub fn Lineup.find(self, id: SongId) -> Size {
+  claim never fails :banned
+
   @songs.find_where(song => song.id == id) else fail Refusal.no_such_song
 }
 
@@ -259,6 +297,7 @@ pub fn Lineup.vote(edit self, voter: Seat, id: SongId, is_for: Bool) {
 pub fn Lineup.withdraw(edit self, guest: Seat, id: SongId, now: Int) {
   spec found = old @songs.first_where(song => song.id == id)
   claim succeeds == (found?.guest == guest)
+  claim never fails :banned
   claim if succeeds and found is some(song) { is_permutation(@songs + [song], old @songs) }
   claim if succeeds {
     every song in @songs { song.id != id }
@@ -287,15 +326,30 @@ pub fn Lineup.withdraw(edit self, guest: Seat, id: SongId, now: Int) {
 // Corrects the length of one of a guest's own songs. That can't take back what has been heard of
 // it, or a guest could play a long song and pay for a short one.
 pub fn Lineup.correct(edit self, guest: Seat, id: SongId, length: Length, now: Int) {
+  claim succeeds == old @songs.any(song => song.id == id and song.guest == guest)
+  claim never fails :banned
+  claim if succeeds { is_corrected(old self, self, id, length, now) }
+  claim @started_at == old @started_at and @times == old @times and @last_id == old @last_id
+  claim identical(@votes, old @votes)
+
+  // It touches no other song.
+  claim every song in old @songs { song.id == id or @songs.has(song) }
+  claim every song in @songs {
+    (old @songs).has(song) or (song.id == id and song.guest == guest)
+  }
+
+  // No correction gets a guest out of paying for what has been heard.
+  claim @played(now) >= (old self).played(now)
+
   at = @find(id)
   song = @songs[at]
   if song.guest != guest { fail Refusal.not_yours }
   if song.listed_length == length { return }
 
   played = if at == 0 { min(@music_time(now) - @started_at, song.length) } else { 0 }
-  var songs = copy @songs
-  songs[at] = Song { ..song, length: max(length, played), listed_length: length }
-  @replan(songs, announced, @times)
+  corrected = Song { ..song, length: max(length, played), listed_length: length }
+  @replan(@songs[..at] + [corrected] + @songs[at + 1..], announced, @times)
+  proof listening.announced_are_within_lead(self)
 }
 
 // Removes a guest's votes, and those of their songs that haven't been announced.
@@ -390,6 +444,12 @@ fn Lineup.end_current_song(edit self, now: Int) {
   spec ended = (old @songs)[0]
   claim is_permutation(@songs, (old @songs)[1..]) and is_permutation(@songs + [ended], old @songs)
   claim is_fair(@songs, 1, @times) and @started_at == now
+  claim every guest: Seat {
+    @times[guest] == old @times[guest] + heard(old self, self, guest)
+  }
+
+  claim every voter: Seat { keeps_votes(old self, self, voter) }
+  claim has_no_new_votes(old self, self)
 
   song = @songs[0]
   var times = copy @times
@@ -405,6 +465,7 @@ fn Lineup.end_current_song(edit self, now: Int) {
 fn Lineup.replan(edit self, songs: [Song], fixed: Size, times: Times) {
   require 1 <= fixed <= announced
   proved require has_own_ids(songs, @last_id) and is_within_lead(songs, fixed, times)
+  proved require plays_as_listed(songs)
   proved require not songs.is_empty() or every guest: Seat { times[guest] <= @level + max_lead }
   spec kept = min(fixed, songs.size)
   claim is_permutation(@songs, songs) and @songs[..kept] == songs[..kept] and @times == times

@@ -111,6 +111,17 @@ pub proof fn next_is_within_lead(lineup: Lineup) {
   }
 }
 
+// So are the two announced songs, whatever lengths they're given.
+pub proof fn announced_are_within_lead(lineup: Lineup) {
+  claim every waiter: Seat {
+    every guest: Seat {
+      if is_waiting(lineup, waiter) {
+        promised(lineup, guest) <= standing(lineup, waiter) + max_lead
+      }
+    }
+  }
+}
+
 // Two fair changes make one, if the first leaves the playing song alone and the second adds no
 // song.
 pub proof fn fair_changes_combine(first: Lineup, middle: Lineup, last: Lineup) {

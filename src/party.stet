@@ -4,7 +4,7 @@ import ./addresses { NameLimit, is_counted }
 import ./fairness { is_fair }
 import ./guests { Name, PhoneId, Roster, Seat, Token, has_joined }
 import ./hosts { Host }
-import ./lineup { Lineup, has_no_new_votes, keeps_votes }
+import ./lineup { Lineup, has_no_new_votes, is_corrected, keeps_votes }
 import ./listening { is_fair_change }
 import ./refusal { Refusal }
 import ./requests { Change, Command }
@@ -79,7 +79,20 @@ spec fn keeps_share(before: Lineup, after: Lineup, guest: Seat) -> Bool {
 // that's playing, and a new song starts at its beginning.
 spec fn starts_on_time(before: Lineup, after: Lineup, now: Int) -> Bool {
   after.position(now)
-    == if after.songs.first() == before.songs.first() { before.position(now) } else { 0 }
+    == if after.songs.first()?.id == before.songs.first()?.id { before.position(now) } else { 0 }
+}
+
+// Whether a request about a song has left the roster, the music and the other guests alone.
+spec fn acts_for(before: Party, after: Party, phone: PhoneId, now: Int) -> Bool {
+  identical(after.roster, before.roster)
+    and starts_on_time(before.lineup, after.lineup, now)
+    and every other: Seat {
+      other == before.roster.seat_of(phone) or keeps_share(before.lineup, after.lineup, other)
+    }
+}
+
+spec fn Party.owns(self, phone: PhoneId, id: SongId) -> Bool {
+  @lineup.songs.any(song => song.id == id and song.guest == @roster.seat_of(phone))
 }
 
 // Whether a guest who was here still is, with the same token and on the same phones.
@@ -122,9 +135,12 @@ pub fn Party.carry_out(
   }
 
   // Nor does it lose one of their own songs, unless they withdraw it or leave before it's
-  // announced.
+  // announced. Only a correction changes a song, and only the one that it names.
   claim every at, song in lineup.songs {
-    @lineup.songs.has(song) or change == :withdraw(song.id) or (change is :leave and at >= 2)
+    @lineup.songs.has(song)
+      or change == :withdraw(song.id)
+      or (change is :leave and at >= 2)
+      or (change is :correct(id, _) and id == song.id)
   }
 
   // Only an `add` makes the queue longer, and by just one song.
@@ -194,9 +210,18 @@ pub fn Party.carry_out(
   }
 
   claim if change is :withdraw(id) {
-    succeeds == lineup.songs.any(song => song.id == id and song.guest == own_seat)
+    succeeds == (old self).owns(phone, id)
       and if succeeds {
         not @lineup.songs.any(song => song.id == id) and result == "ok"
+      }
+  }
+
+  claim if change is :correct(id, length) {
+    succeeds == (old self).owns(phone, id)
+      and identical(@lineup.votes, lineup.votes)
+      and @lineup.times == lineup.times
+      and if succeeds {
+        is_corrected(lineup, @lineup, id, length, now) and result == "ok"
       }
   }
 
@@ -251,11 +276,34 @@ pub fn Party.disconnect(edit self, phone: PhoneId, now: Int) {
 fn Party.leave(edit self, phone: PhoneId) { @vacate(@seat_of(phone)) }
 
 fn Party.vacate(edit self, guest: Seat) {
+  spec lineup = old @lineup
+  claim every other: Seat {
+    other == guest or (keeps_share(lineup, @lineup, other) and stays(old @roster, @roster, other))
+  }
+
+  claim @lineup.songs.size <= lineup.songs.size and @lineup.times == lineup.times
+  claim @lineup.songs.first_items(2) == lineup.songs.first_items(2)
+  claim every at in 2..@lineup.songs.size { @lineup.songs[at].guest != guest }
+
   @roster.leave(guest)
   @lineup.edit_value(lineup => lineup.leave(guest))
 }
 
 fn Party.add(edit self, phone: PhoneId, track: Track, now: Int) -> SongId {
+  spec songs = old @lineup.songs
+  spec own_seat = (old @roster).seat_of(phone)
+  claim never fails :banned
+  claim acts_for(old self, self, phone, now)
+  claim succeeds == (own_seat is some(seat) and songs.count(song => song.guest == seat) < 50)
+  claim @lineup.songs.size <= songs.size + 1 and every song in songs { @lineup.songs.has(song) }
+  claim if succeeds and own_seat is some(seat) {
+    any song in @lineup.songs {
+      song.id == result
+        and not songs.has(song)
+        and song == Song(song.id, seat, (old @roster).name_of(seat), track)
+    }
+  }
+
   guest = @seat_of(phone)
   name = @roster.name_of(guest)
   @lineup.edit_value(lineup => lineup.add(guest, name, track, now))
@@ -267,11 +315,26 @@ fn Party.vote(edit self, phone: PhoneId, id: SongId, is_for: Bool) {
 }
 
 fn Party.withdraw(edit self, phone: PhoneId, id: SongId, now: Int) {
+  claim never fails :banned
+  claim acts_for(old self, self, phone, now) and succeeds == (old self).owns(phone, id)
+  claim @lineup.songs.size <= old @lineup.songs.size
+  claim if succeeds {
+    not @lineup.songs.any(song => song.id == id)
+      and every song in old @lineup.songs { song.id == id or @lineup.songs.has(song) }
+  }
+
   guest = @seat_of(phone)
   @lineup.edit_value(lineup => lineup.withdraw(guest, id, now))
 }
 
 fn Party.correct(edit self, phone: PhoneId, id: SongId, length: Length, now: Int) {
+  claim never fails :banned
+  claim acts_for(old self, self, phone, now) and succeeds == (old self).owns(phone, id)
+  claim identical(@lineup.votes, old @lineup.votes) and @lineup.times == old @lineup.times
+  claim @lineup.songs.size == old @lineup.songs.size
+  claim every song in old @lineup.songs { song.id == id or @lineup.songs.has(song) }
+  claim if succeeds { is_corrected(old @lineup, @lineup, id, length, now) }
+
   guest = @seat_of(phone)
   @lineup.edit_value(lineup => lineup.correct(guest, id, length, now))
 }

@@ -83,8 +83,16 @@ fn vote_lines(before: Lineup, after: Lineup) -> Text {
   text
 }
 
+spec fn same_lengths(before: [Song], after: [Song]) -> Bool {
+  every song in after {
+    every was in before { was.id != song.id or was.listed_length == song.listed_length }
+  }
+}
+
 // A new song's length is in its `add` line.
 fn length_lines(before: Lineup, after: Lineup) -> Text {
+  claim result.is_empty() == same_lengths(before.songs, after.songs)
+
   old_lengths = Map.of(before.songs, song => (song.id, song.listed_length))
   var text = ""
   for song in after.songs {
@@ -109,6 +117,7 @@ pub fn update(before: Lineup, after: Lineup, version: Int) -> Text? {
       and before.started_at == after.started_at
       and before.paused_at == after.paused_at
       and same_votes(before, after, after.songs)
+      and same_lengths(before.songs, after.songs)
   }
 
   text = step_lines(after, moves.between(ids(before), ids(after)))
