@@ -151,6 +151,7 @@ fn expel(edit lineup: Lineup, guest: Seat, now: Int) {
   prove lineup.songs.first() == before.songs.first() and lineup.started_at == before.started_at
   prove every song in lineup.songs { song.guest != guest or song == lineup.songs.first() }
   prove costs_only(after_leaving, before_skip, guest, now)
+  prove every song in before_skip.songs { after_leaving.songs.has(song) }
   proof steps_combine(before, after_leaving, before_skip, guest, now)
   proof listening.fair_changes_combine(before, after_leaving, before_skip)
 

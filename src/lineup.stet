@@ -219,6 +219,7 @@ pub fn Lineup.start_times(self) -> List<Int> {
 
 pub fn Lineup.add(edit self, guest: Seat, name: Name, track: Track, now: Int) -> SongId {
   claim succeeds == (old @songs.count(song => song.guest == guest) < 50)
+  claim never fails :banned
   claim if succeeds {
     is_permutation(@songs, old @songs + [Song(result, guest, name, track)])
   }
