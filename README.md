@@ -84,6 +84,9 @@ the most votes, or their oldest in a tie.
 - **It protects a guest only while they have a song waiting** behind the one that's playing. Someone
   who adds each song just as their last one plays has none when the next is chosen, so with short songs
   they may be heard far less than others. They aren't owed that time later.
+- **It goes by the lengths that guests have given so far.** A guest can understate their playing song
+  to get the next turn, or overstate it so that their time is raised less, and correct it afterwards.
+  They're still charged for what's heard, and the forty minutes below still hold.
 - **It trusts the hosts.** One who is also a guest can remove everyone else's songs.
 
 ## The protocol
@@ -135,12 +138,13 @@ artist or a title 256, and a line 1,024.
 
 ## What's proved
 A guest here means a name. The proofs are about calls that return, so they don't rule out a panic.
-What they say of time and of the queue holds with a host too, whose `remove` and `ban` count as
-withdrawing and leaving.
+What they say of time and of the queue holds however lengths are corrected, and with a host too, whose
+`remove` and `ban` count as withdrawing and leaving.
 
 **Sharing the time**
-- A guest is charged for just what was heard of their songs, even one that's cut short. Their time
-  changes in one other way, when they add a song with none waiting, as described above.
+- A guest is charged for just what was heard of their songs, even one that's cut short, or corrected
+  to less than was heard. Their time changes in one other way, when they add a song with none waiting,
+  as described above.
   But once 200 names have been used, a newcomer begins with the time of the guest whose seat they take.
 - A guest with a song in the queue is never counted as more than forty minutes behind any other guest.
 - Beyond the two announced songs, no song is due to start while a guest who will have had less time
@@ -160,14 +164,17 @@ withdrawing and leaving.
   comes or goes, the same holds of the votes that go with a guest who leaves.
 - Adding, voting, withdrawing, leaving and the end of a song add or remove just the songs that they
   should.
+- A correction gives one song the length that was asked for. It changes no other song, no vote and
+  nobody's time. The first two songs keep their places, and the first doesn't start again. Giving the
+  same length changes nothing.
 
 **The phones' copies**
 - No two songs have the same id, and no id is used again.
 - An update's `add`, `move` and `drop` steps turn the old order into the new, and a phone can take
   each as it comes. The update has a line for each, in order. Comparing two queues gives an update
-  whenever the order, a count of votes, the first start time or the pause differs.
-- That's as far as it goes. How the lines are spelled, the `votes` and `end` lines, the whole queue
-  after `clear`, and getting each update to each phone once and in order are only tested.
+  whenever the order, a length, a count of votes, the first start time or the pause differs.
+- That's as far as it goes. How the lines are spelled, the `votes`, `length` and `end` lines, the
+  whole queue after `clear`, and getting each update to each phone once and in order are only tested.
 
 **A guest's requests, once they've been parsed**
 - A request acts for the guest that its own connection speaks for. It leaves every other guest's
@@ -175,10 +182,11 @@ withdrawing and leaving.
 - A connection comes to speak for a guest only by joining under a free name, or by giving their token.
 - No address joins under more names than the limit. Each join that's accepted counts its name against
   its address, once and for good, and nothing else counts.
-- A request that's refused changes nothing. `resume`, `add`, `withdraw`, `vote`, `unvote` and `leave`
-  are accepted exactly when they should be. That a new name gets a seat if there's room is only tested.
-- Only the guest who added a song can withdraw it. While it's in the queue, nobody can join under
-  their name or get their seat.
+- A request that's refused changes nothing. `resume`, `add`, `withdraw`, `length`, `vote`, `unvote` and
+  `leave` are accepted exactly when they should be. That a new name gets a seat if there's room is only
+  tested.
+- Only the guest who added a song can withdraw it or change its length. While it's in the queue, nobody
+  can join under their name or get their seat.
 - Once their songs have gone, a guest who has left can come back under their name, from an address
   that has used it or has a name to spare, unless a ban bars it. They have the time that they had,
   plus what was heard of their announced songs. The exception is if their seat has gone to a
@@ -207,10 +215,11 @@ which reads it, and src/hosts.stet, which only says whether a given key matches.
 ## What's only tested
 As well as what's named above: parsing, matching names, ranking by votes, keeping artists apart,
 breaking ties, which spare seat a newcomer gets, which reason any other refusal gives, that an update
-has the fewest moves, the exact order after a `remove` or a `ban`, that a repeated command sends no
-update, that the party is given the right time, address, key and limit on names, that a new connection
-isn't a host, that songs end and absent guests leave promptly, and the pace and time limits on
-connections. Each connection is told apart by a random 62-bit number, which is assumed to be its own.
+has the fewest moves, the exact order after a `length`, a `remove` or a `ban`, that a repeated command
+or length sends no update, that the party is given the right time, address, key and limit on names,
+that a new connection isn't a host, that songs end and absent guests leave promptly, and the pace and
+time limits on connections. Each connection is told apart by a random 62-bit number, which is assumed
+to be its own.
 When a song ends, it's checked at run time that the clock hasn't gone back past its start.
 
 Random parties are played from request lines and checked against a plain model, reply by reply, and
