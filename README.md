@@ -137,31 +137,32 @@ There's room for 200 guests with 50 songs each, of 1 to 1,200 seconds. A name ma
 artist or a title 256, and a line 1,024.
 
 ## What's proved
-A guest here means a name. The proofs are about calls that return, so they don't rule out a panic.
-What they say of time and of the queue holds however lengths are corrected, and with a host too, whose
-`remove` and `ban` count as withdrawing and leaving.
+The proofs are about calls that return, so they don't rule out a panic. They hold with a host too:
+`remove` counts as withdrawing a song, and `ban` as leaving and then withdrawing the announced ones.
+
+A guest here means a name, which has one of 200 seats. Time is counted for the seat. So once all 200
+have been used, a newcomer takes on the time of a guest who has left. If that guest comes back, they're
+a newcomer too, and the rules below don't count what they played before.
 
 **Sharing the time**
 - A guest is charged for just what was heard of their songs, even one that's cut short, or corrected
-  to less than was heard. Their time changes in one other way, when they add a song with none waiting,
-  as described above.
-  But once 200 names have been used, a newcomer begins with the time of the guest whose seat they take.
+  to less than was heard. Their time changes in one other way: it may be raised when they add a song
+  with none waiting, as described above.
 - A guest with a song in the queue is never counted as more than forty minutes behind any other guest.
 - Beyond the two announced songs, no song is due to start while a guest who will have had less time
   has one waiting. Each new next song is chosen by the same rule.
-- However many songs a guest adds, those beyond the announced two never take them more than twenty
-  minutes ahead of someone who is waiting.
-- Over any stretch of a party in which I always have a song waiting, whatever anyone does, no guest
-  is heard for more than forty minutes longer than I am, plus any lead that I had over them at its
-  start. That lead is at most forty minutes more, even over a guest who has yet to arrive. Forty
-  minutes is two announced songs. What's heard is measured by the queue's start times, a song at a
-  time, and not at the speakers.
+- In the queue as it stands, a guest's songs beyond the announced two never take them more than twenty
+  minutes ahead of someone who is waiting. Lengthening songs once they're announced can make that forty.
+- For as long as I have a song waiting, no guest is heard for more than forty minutes longer than I
+  am, whatever anyone adds or corrects. A guest who began behind me, or hadn't arrived, may also catch
+  up, by at most another forty. A song counts as heard when it ends, going by the server's clock and
+  not by the speakers.
 
 **The queue**
 - The song that's playing plays on until its length is up or it's withdrawn. The next song stays next
   until it begins to play, unless it's withdrawn. Each start time follows from the lengths before it.
-- A vote leaves the other guests' songs in the same order, and changes nobody's time. Unless a song
-  comes or goes, the same holds of the votes that go with a guest who leaves.
+- A vote moves only the songs of the guest whose song it's for, and changes nobody's time. The same
+  holds when a guest's votes go because they leave, unless songs of theirs go too.
 - Adding, voting, withdrawing, leaving and the end of a song add or remove just the songs that they
   should.
 - A correction gives one song the length that was asked for. It changes no other song, no vote and
@@ -174,12 +175,14 @@ What they say of time and of the queue holds however lengths are corrected, and 
   each as it comes. The update has a line for each, in order. Comparing two queues gives an update
   whenever the order, a length, a count of votes, the first start time or the pause differs.
 - That's as far as it goes. How the lines are spelled, the `votes`, `length` and `end` lines, the
-  whole queue after `clear`, and getting each update to each phone once and in order are only tested.
+  whole queue after `clear` or `list`, and getting each update to each phone once and in order are
+  only tested.
 
 **A guest's requests, once they've been parsed**
 - A request acts for the guest that its own connection speaks for. It leaves every other guest's
   songs, time, votes, token and connections as they were, though their songs may move.
 - A connection comes to speak for a guest only by joining under a free name, or by giving their token.
+  A token is 128 random bits. It's assumed, and not proved, that no two match and nobody can guess one.
 - No address joins under more names than the limit. Each join that's accepted counts its name against
   its address, once and for good, and nothing else counts.
 - A request that's refused changes nothing. `resume`, `add`, `withdraw`, `length`, `vote`, `unvote` and
@@ -193,9 +196,9 @@ What they say of time and of the queue holds however lengths are corrected, and 
   newcomer, which needs all 200 to have been used.
 - A guest who doesn't ask to leave, and isn't banned, stays until an hour after their last connection
   dropped.
-- A request that changes the party would get the same reply, and leave the same queue, if the guests
-  had other tokens, unless it gives one of them. That says nothing of timing, or of guessing one. It holds
-  of a host's commands too.
+- Neither the queue nor the reply to a guest's request or a host's command gives away anyone else's
+  token, except that `resume` shows whether the one that it gave is right. How long a reply takes
+  isn't covered.
 
 **A host's commands, once they've been parsed**
 - A request makes its connection a host just if it gives the key, and only a host's command is
@@ -217,9 +220,9 @@ As well as what's named above: parsing, matching names, ranking by votes, keepin
 breaking ties, which spare seat a newcomer gets, which reason any other refusal gives, that an update
 has the fewest moves, the exact order after a `length`, a `remove` or a `ban`, that a repeated command
 or length sends no update, that the party is given the right time, address, key and limit on names,
-that a new connection isn't a host, that songs end and absent guests leave promptly, and the pace and
-time limits on connections. Each connection is told apart by a random 62-bit number, which is assumed
-to be its own.
+that each request reaches the party and its reply is sent, that a new connection isn't a host, that
+songs end and absent guests leave promptly, and the pace and time limits on connections. Each
+connection is told apart by a random 62-bit number, which is assumed to be its own.
 When a song ends, it's checked at run time that the clock hasn't gone back past its start.
 
 Random parties are played from request lines and checked against a plain model, reply by reply, and
