@@ -4,3 +4,4 @@ set -e
 script="$(dirname "$0")/../test/full_party.py"
 "$script" 200
 "$script" 200 one-artist
+"$(dirname "$0")/../test/slow_phone.py" 200
