@@ -263,6 +263,24 @@ test "a phone that stops reading holds nobody up, and then gets the whole queue"
   })
 }
 
+test "a phone that's far behind has all its replies before it's closed" with scenarios {
+  (last, answer) =
+    each(("dance", "error unknown_command"), ("x".repeat(2_000), "bye line_too_long"))
+  with_server("--names-per-address 10", () => {
+    _ = send("slow", "watch\n")
+    label = "x".repeat(250)
+    for guest in 0..10 {
+      _ = join("guest{guest}")
+      _ = send_all("guest{guest}", "add 600 {label} | {label}\n".repeat(50))
+    }
+
+    heard = send("slow", "leave\npause\n{last}\n")
+    expect heard.ends_with(
+      "\nend 500 {start_times()[0]}\nerror not_joined\nerror not_host\n{answer}\n"
+    )
+  })
+}
+
 test "a line that isn't a command closes the connection" with scenarios {
   with_server(() => {
     reply = write_bytes("a", "dance\njoin ann\n", 1s)
