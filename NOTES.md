@@ -9,7 +9,8 @@ None.
 2. A vote reorders only the songs of the guest who added that song.
 3. The song that's playing plays to its end, and the song announced as next plays next, unless its
    guest withdraws it, or a host removes it or bans them.
-4. Every phone lists the same songs in the same order, with the same start times.
+4. Every phone, however slow, comes to list the same songs in the same order, with the same start
+   times, without reading a long history first.
 5. My song stays in the queue until it has played once, or I withdraw it or leave, or a host removes
    it or bans me.
 6. An artist isn't played twice running if a guest whose turn it is has something else waiting
@@ -65,6 +66,7 @@ The rest:
   in the queue. It's the one with the least time, and the newcomer takes on that time and their
   place in a tie.
 - A connection may send 100 requests at once, and is then slowed to 20 a second.
+- A slow phone's request may take effect well before its reply arrives.
 - A connection that isn't a guest's, a host's or watching is closed after a minute of silence, and any
   is closed after a minute without reading what it's sent.
 - Once three quarters of the server's connections are in use, an address that has 16 gets no more.

@@ -127,8 +127,13 @@ and `list` ends `ok NOW paused AT`. AT is when the pause began, and AT less STAR
 first song has been heard. A song that comes to the front meanwhile has START equal to AT. `play` makes
 START later by the pause's length.
 
-Copies with the same VERSION are the same. A phone that falls far behind gets a `clear` in place of
-the updates that it missed.
+Copies with the same VERSION are the same. A phone that keeps up gets every update. One that falls far
+behind gets a `clear` in place of those that it missed, once they come to about 64 KB more than the
+whole queue, or there are over 256. So however many it has missed, it's current, and has its reply,
+after reading about twice the whole queue and 128 KB at most, besides what was already on its way. On
+Linux that's under 300 KB, plus the phone's own buffer. A reply comes after the update that shows what
+it did, and a slow phone may get several replies together. Even a fast phone may get a `clear` if it
+sends several requests at once, just as many other guests are reordering a long queue.
 
 The server closes the connection after `error unknown_command` or `error bad_token`, and after
 `bye REASON`, where the reason is `full`, `idle`, `line_too_long` or `shutting_down`.
@@ -220,9 +225,9 @@ As well as what's named above: parsing, matching names, ranking by votes, keepin
 breaking ties, which spare seat a newcomer gets, which reason any other refusal gives, that an update
 has the fewest moves, the exact order after a `length`, a `remove` or a `ban`, that a repeated command
 or length sends no update, that the party is given the right time, address, key and limit on names,
-that each request reaches the party and its reply is sent, that a new connection isn't a host, that
-songs end and absent guests leave promptly, and the pace and time limits on connections. Each
-connection is told apart by a random 62-bit number, which is assumed to be its own.
+that each request reaches the party and its reply is sent, how much a slow phone has to read, that a new
+connection isn't a host, that songs end and absent guests leave promptly, and the pace and time limits
+on connections. Each connection is told apart by a random 62-bit number, which is assumed to be its own.
 When a song ends, it's checked at run time that the clock hasn't gone back past its start.
 
 Random parties are played from request lines and checked against a plain model, reply by reply, and

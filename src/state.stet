@@ -11,6 +11,9 @@ import ./wire
 // A phone that falls further behind than this is sent the whole queue again.
 const max_recent_updates = 256
 
+// So is one whose missed updates are longer than the whole queue by more than this many bytes.
+const slack = 64 << 10
+
 // This is woken by every change.
 pub const changed = tasks.Notify.new()
 
@@ -23,6 +26,8 @@ pub type State {
   opened: MonotonicTime,
   version: Int = 0,
   recent: Queue<Frozen<Text>> = Queue(),
+  burst_size: Int = 0,  // the bytes of updates since the phones' tasks last surely had a turn
+  whole_size: Int = 0,  // about how many bytes it takes to send the whole queue
 }
 
 fn State.visit_tables(edit self, edit visitor: Visitor) { @recent.visit(edit visitor) }
@@ -54,6 +59,20 @@ pub fn change<R: Owned, E>(apply: pure fn(edit Party, Int) -> R fails E uses not
   })
 }
 
+// Call this before a change. After a burst of updates, it lets the phones' tasks send them, or else
+// guests who acted at once would leave even the fastest phone far behind. `meanwhile` is the
+// caller's chance to send them too.
+pub fn wait_out_burst<E>(meanwhile: fn() fails E) fails E {
+  while shared_state.read(Shared, state => state.burst_size > slack / 2) {
+    meanwhile()
+    before = version()
+    if tasks.sleep(0s) is not :woke { return }
+    if version() == before {
+      shared_state.change(Shared, (state, _) => state.burst_size = 0)
+    }
+  }
+}
+
 // There's no update to look for, since Party.disconnect is proved to leave the lineup as it is.
 pub fn disconnect(phone: PhoneId) {
   shared_state.change(Shared, (state, tx) => {
@@ -66,6 +85,8 @@ pub fn disconnect(phone: PhoneId) {
 fn State.publish(edit self, before: Lineup) {
   update = wire.update(before, @party.lineup, @version + 1) else return
   @version += 1
+  @burst_size += update.size
+  @whole_size = wire.whole_size(@party.lineup)
   @recent.push_back(Frozen.of(update))
   if @recent.size() > max_recent_updates { @recent.pop_front() }
 }
@@ -83,7 +104,9 @@ fn State.news_since(self, seen: Int?) -> News {
   missed = @version - (seen else return :whole(@party))
   if missed > @recent.size() { return :whole(@party) }
   first = @recent.size() - missed
-  :updates(List.filled_by(missed, i => @recent.get(first + i) else panic("it's in range")))
+  updates = List.filled_by(missed, i => copy (@recent.get(first + i) else panic("it's in range")))
+  if updates.sum(update => update.size) > @whole_size + slack { return :whole(@party) }
+  :updates(updates)
 }
 
 // Moves the party on as time passes, until the server stops.
@@ -92,6 +115,7 @@ pub fn keep_time() {
     due_at = current().due_at()
     time_left = due_at.map(at => Duration.from_ms(at - now())) else forever
     if time_left <= 0s {
+      wait_out_burst(() => {})
       change((party, time) => party.advance(time))
     } else {
       _ = changed.wait_until(time_left, () => current().due_at() != due_at)

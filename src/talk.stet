@@ -17,6 +17,7 @@ import ./wire
 
 const max_line_size = 1_024
 const chunk_size = 32 << 10  // A long reply is sent in pieces, so that it needs little memory.
+const slow_send = 50ms       // A phone is slow if its link holds up a send for this long.
 
 // Any request may cause work for every phone. The burst lets a guest add a whole playlist at once.
 const pace: BucketLimit = BucketLimit { n: 20, per: 1s, burst: 100 }
@@ -29,10 +30,15 @@ pub const options: listener.Options = listener.Options {
   memory_per_connection: 1 << 20,  // A slow phone keeps alive the queue that it's being sent.
 }
 
-// `seen` is the version of the phone's copy, if it's watching. However the connection ends, its
-// Phone is dropped, and that runs the cleanup.
-unique type Phone { id: PhoneId, address: Addr, seen: Int? = none, host: Host? = none }
-  cleanup disconnect(id)
+// However the connection ends, its Phone is dropped, and that runs the cleanup.
+unique type Phone {
+  id: PhoneId,
+  address: Addr,
+  seen: Int? = none,  // the version of its copy, if it's watching
+  host: Host? = none,
+  replies: Text = "",     // those that it has yet to be sent
+  is_slow: Bool = false,  // going by the last time that it caught up
+} cleanup disconnect(id)
 
 fn disconnect(phone: PhoneId) {
   // Any number of phones can hang up at once, and nothing paces that, so it has to be cheap.
@@ -46,7 +52,8 @@ pub fn handle_connection(edit connection: listener.Connection, door: Door) {
   var phone = Phone { id: PhoneId(Random.below(1 << 62)), address }
   var allowance = Bucket.full(pace, Clock.monotonic())
   loop {
-    phone.catch_up(edit connection)
+    // A slow phone's requests go ahead of its news, so that it catches up once for all of them.
+    if not (phone.is_slow and has_line(connection)) { phone.catch_up(edit connection) }
     connection.mark_idle()  // A shutdown doesn't wait for a connection that is between requests.
 
     // The limit can change during the wait, if the guest leaves from another phone.
@@ -58,26 +65,41 @@ pub fn handle_connection(edit connection: listener.Connection, door: Door) {
       () => phone.is_behind() or phone.idle_timeout() != idle_timeout,
     ) else continue
 
-    wait_for_turn(edit connection, edit allowance)
+    phone.wait_for_turn(edit connection, edit allowance)
     reply = phone.run(edit connection, door, requests.parse(line)) catch Refusal(refusal) {
       text = "error {refusal.name}"
 
       // The client may be speaking another protocol or guessing, so its later lines mustn't run.
-      if refusal is :unknown_command | :bad_token { return connection.send("{text}\n") }
+      if refusal is :unknown_command | :bad_token {
+        phone.send_replies(edit connection)
+        return connection.send("{text}\n")
+      }
+
       text
     }
 
-    // By the time that a phone has its reply, its copy shows what it did.
-    phone.catch_up(edit connection)
-    connection.send("{reply}\n")
+    phone.replies.add("{reply}\n")
   }
 }
 
-fn wait_for_turn(edit connection: listener.Connection, edit allowance: Bucket) {
+// Whether another whole line has arrived. One that's too long doesn't count, since it would end the
+// connection before the earlier replies were sent.
+fn has_line(connection: listener.Connection) -> Bool {
+  connection.buffered().first_items(max_line_size + 1).has('\n')
+}
+
+// The phone is still sent its news as it waits, or even a fast one could fall far behind.
+fn Phone.wait_for_turn(edit self, edit connection: listener.Connection, edit allowance: Bucket) {
   while allowance.try_take(pace, Clock.monotonic()) is :wait(delay) {
+    @catch_up(edit connection)
     connection.flush()
-    if tasks.sleep(delay) is not :woke { fail listener.EndReason.draining }
+    _ = state.changed.wait(delay)
+    if not tasks.may_wait() { fail listener.EndReason.draining }
   }
+
+  state.wait_out_burst(() => {
+    if not @is_slow { @catch_up(edit connection) }
+  })
 }
 
 // A guest, a host or a watcher may have nothing to say for hours. TCP keepalive drops a phone that
@@ -125,10 +147,12 @@ fn Phone.run(
       "ok"
     }
     :watch => {
+      @send_replies(edit connection)
       @seen = send_news(edit connection, none)
       "ok {state.now()}"
     }
     :list => {
+      @send_replies(edit connection)
       party = state.current()
       send_list(edit connection, party.lineup)
       "ok {state.now()}{wire.pause_suffix(party.lineup)}"
@@ -139,8 +163,17 @@ fn Phone.run(
 
 fn Phone.is_behind(self) -> Bool { @seen is some(version) and version != state.version() }
 
+// By the time that a phone has a reply, its copy shows what it did.
 fn Phone.catch_up(edit self, edit connection: listener.Connection) {
+  start = Clock.monotonic()
   if @is_behind() { @seen = send_news(edit connection, @seen) }
+  @is_slow = Clock.monotonic() - start >= slow_send
+  if not @replies.is_empty() { connection.send(replace(edit @replies, "")) }
+}
+
+// Call this before writing any part of a reply directly, so that the replies stay in order.
+fn Phone.send_replies(edit self, edit connection: listener.Connection) {
+  if not @replies.is_empty() { @catch_up(edit connection) }
 }
 
 // Returns the version that the phone then has. Others don't wait for a slow phone, since only its

@@ -1,7 +1,7 @@
 // Writes the lines that describe the queue to a phone.
 import ./lineup { Lineup }
 import ./moves { Step }
-import ./songs { Song, SongId }
+import ./songs { Credits, Song, SongId }
 
 // The free text comes last, and an artist can't contain the bar.
 fn describe(lineup: Lineup, song: Song) -> Text {
@@ -29,6 +29,14 @@ fn add_line(id: SongId, behind: SongId, details: Str) -> Text { "add {id} {behin
 pub fn added(lineup: Lineup, at: Size) -> Text {
   song = lineup.songs[at]
   add_line(song.id, id_before(lineup, at), describe(lineup, song))
+}
+
+// About how many bytes all the `added` lines take. Writing them to find out would slow each change.
+pub fn whole_size(lineup: Lineup) -> Int {
+  lineup.songs.sum(song => {
+    Credits { artist, title, added_by } = song.credits.value
+    "add 1234 1234  180 0  | \n".size + added_by.size + artist.size + title.size
+  })
 }
 
 // During a pause, this goes at the end of every update and every `list`.
