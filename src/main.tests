@@ -290,6 +290,17 @@ test "a line that isn't a command closes the connection" with scenarios {
   })
 }
 
+test "a stray Enter gets no reply, and doesn't hang up" with scenarios {
+  with_server(() => {
+    _ = join("ann")
+    expect send("ann", "\n\r\n  \nadd 100 ABBA | Waterloo\n") == "ok 1\n"
+    reply = write_bytes("ann", "lst\n", 1s)
+    expect reply.bytes() == "error unknown_command\n"
+    expect reply.is_closed()
+    expect send("bob", "\njoin bob\n").words().list() is ["ok", token] and token.size == 32
+  })
+}
+
 test "a guest may stay silent, and a stranger may not" with scenarios {
   with_server(() => {
     _ = join("ann")
