@@ -301,6 +301,49 @@ test "a stray Enter gets no reply, and doesn't hang up" with scenarios {
   })
 }
 
+// Each of Unicode's white space characters, apart from the line feed.
+const spaces = "\t\u{b}\u{c}\r \u{85}\u{a0}\u{1680}\u{2000}\u{2001}\u{2002}\u{2003}\u{2004}"
+  + "\u{2005}\u{2006}\u{2007}\u{2008}\u{2009}\u{200a}\u{2028}\u{2029}\u{202f}\u{205f}\u{3000}"
+
+test "a line of any white space changes nothing, whoever sends it" with scenarios {
+  connection = each("stranger", "ann", "speaker", "host")
+  with_host(() => {
+    _ = join("ann")
+    add_songs("ann", 100, [1])
+    _ = send("speaker", "watch\n")
+    lines = spaces.char_list().map(c => "{c}\n").join("")
+    expect send(connection, "\n{lines}{spaces}\n") == ""
+    expect send(connection, "{lines}vote 2\n{lines}")
+      == if connection == "ann" { "error no_such_song\n" } else { "error not_joined\n" }
+    expect receive("speaker") == "" and titles() == "1"
+  })
+}
+
+test "a line with anything but white space is answered" with scenarios {
+  line = each(concat([" ", [0xa0]]), concat([[0]]), concat(["\u{200b}"]), concat([spaces, "x"]))
+  with_server(() => {
+    reply = write_bytes("a", concat(["\n", line, "\ntime\n"]), 1s)
+    expect reply.bytes() == "error unknown_command\n"
+    expect reply.is_closed()
+  })
+}
+
+test "an empty line counts for the pace, and for the minute of silence" with scenarios {
+  with_server(() => {
+    start = last_number(send("a", "time\n"))
+    reply = write_bytes("b", "{"\n".repeat(199)}time\n", 1m).bytes().utf8_lossy()
+    expect 5_000 <= last_number(reply) - start <= 5_300
+
+    for _ in 0..3 {
+      wait(50s)
+      expect send("b", "\n") == ""
+    }
+
+    wait(1m)
+    expect receive("b") == "bye idle\n"
+  })
+}
+
 test "a guest may stay silent, and a stranger may not" with scenarios {
   with_server(() => {
     _ = join("ann")
