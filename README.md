@@ -94,6 +94,9 @@ Requests and replies are lines of UTF-8. Each request is answered in order, with
 `error REASON` (src/refusal.stet lists the reasons). Times are milliseconds on the server's clock,
 which starts at 0. A phone can set its own by NOW.
 
+A line that's empty or only white space gets no reply, and changes nothing. It counts as a request
+for the pace and the minute of silence, which NOTES.md gives.
+
 | Request | Reply | What it does |
 |-|-|-|
 | `join NAME` | `ok TOKEN` | Arrives, under a name of one word |
@@ -135,8 +138,9 @@ Linux that's under 300 KB, plus the phone's own buffer. A reply comes after the 
 it did, and a slow phone may get several replies together. Even a fast phone may get a `clear` if it
 sends several requests at once, just as many other guests are reordering a long queue.
 
-The server closes the connection after `error unknown_command` or `error bad_token`, and after
-`bye REASON`, where the reason is `full`, `idle`, `line_too_long` or `shutting_down`.
+The server closes the connection after `error unknown_command`, which a line that isn't UTF-8 also
+gets, after `error bad_token`, and after `bye REASON`, where the reason is `full`, `idle`,
+`line_too_long` or `shutting_down`.
 
 There's room for 200 guests with 50 songs each, of 1 to 1,200 seconds. A name may have 64 bytes, an
 artist or a title 256, and a line 1,024.

@@ -4,7 +4,14 @@ import ./guests { Name, Token }
 import ./refusal { Refusal }
 import ./songs { Label, Length, SongId, Track }
 
-pub type Request = change(Change) | host(key: Text) | command(Command) | watch | list | time
+pub type Request =
+  | change(Change)
+  | host(key: Text)
+  | command(Command)
+  | watch
+  | list
+  | time
+  | nothing
 
 pub type Change =
   | join(Name)
@@ -20,6 +27,7 @@ pub type Command = pause | play | remove(SongId) | ban(Name) | unban(Name)
 
 pub fn parse(line: [u8]) -> Request {
   text = line.utf8() else fail Refusal.unknown_command
+  if unicode.trim(text).is_empty() { return :nothing }
   (command, rest) = text.trim().cut(' ')
   arguments = (rest else "").trim()
   match command {

@@ -78,7 +78,7 @@ pub fn handle_connection(edit connection: listener.Connection, door: Door) {
       text
     }
 
-    phone.replies.add("{reply}\n")
+    if reply is some(text) { phone.replies.add("{text}\n") }
   }
 }
 
@@ -109,13 +109,13 @@ fn Phone.idle_timeout(self) -> Duration {
   if may_stay { forever } else { options.idle_timeout }
 }
 
-// Returns the line that ends the reply.
+// Returns the line that ends the reply, if there is one.
 fn Phone.run(
   edit self,
   edit connection: listener.Connection,
   door: Door,
   request: Request,
-) -> Text {
+) -> Text? {
   // A request is carried out as it was sent, for this connection and no other.
   claim before Party.carry_out(_, phone, address, change, _, _) {
     phone == old @id and address == old @address and request == :change(change)
@@ -158,6 +158,7 @@ fn Phone.run(
       "ok {state.now()}{wire.pause_suffix(party.lineup)}"
     }
     :time => "ok {state.now()}"
+    :nothing => none
   }
 }
 
