@@ -780,3 +780,33 @@ test "corrections that arrive at once leave every copy the same" with scenarios 
     }
   })
 }
+
+// Returns the order of four songs, of which the second and the third are by these artists.
+fn try_artists(second: Str, third: Str) -> Text {
+  _ = join("ann")
+  for at, artist in ["Tarkan", second, third, "Sezen"] {
+    expect send("ann", "add 100 {artist} | {at + 1}\n") == "ok {at + 1}\n"
+    expect listed().contains(" ann 100 0 {artist} | {at + 1}\n")
+  }
+
+  titles()
+}
+
+test "an artist is kept apart whatever their apostrophes and accents" with scenarios {
+  (one, other) = each(
+    ("Guns N' Roses", "Guns N’ Roses"),
+    ("Beyonc\u{e9}", "BEYONCE"),
+    ("Beyonce\u{301}", "BEYONCE"),
+    ("Motörhead", "Motorhead"),
+  )
+  with_server(() => { expect try_artists(one, other) == "1 2 4 3" })
+}
+
+test "artists who differ in other ways are still two" with scenarios {
+  (one, other) = each(("Guns N' Roses", "Guns N Roses"), ("カン", "ガン"))
+  with_server(() => { expect try_artists(one, other) == "1 2 3 4" })
+}
+
+test "names that differ in an accent are two guests" with scenarios {
+  with_server(() => { expect join("José") != join("Jose") })
+}
