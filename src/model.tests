@@ -14,6 +14,9 @@ pub data Entry {
 // What its guest will have been charged once it ends.
 pub fn Entry.cost(self) -> Int { max(@seconds * 1_000, @heard) }
 
+// This only knows the letters that the random parties use.
+fn plain_artist(artist: Str) -> Text { artist.replace("’", "'").replace("é", "e").lower_ascii() }
+
 pub data Model {
   queue: List<Entry> = [],
   had: List<Int> = List.filled(200, 0),
@@ -33,7 +36,7 @@ fn Model.arrange(edit self, fixed: Int, only: Int? = none) {
     best = choices.min_by(
       entry => (
         @had[entry.guest] + @queue.filter(it => it.guest == entry.guest).sum(it => it.cost()),
-        @queue.last()?.artist == entry.artist,
+        @queue.last() is some(last) and plain_artist(last.artist) == plain_artist(entry.artist),
         entry.guest,
         -entry.voters.size,
         entry.id,

@@ -64,6 +64,8 @@ fn Run.draw_name(edit self) -> Text {
   ["ann", "Ann", "bob", "BOB", "cat", "dan", "eve"][@rng.below(7)]
 }
 
+fn Run.draw_artist(edit self) -> Text { ["N'", "N’", "Bé", "BE", "C", "c"][@rng.below(6)] }
+
 fn Run.draw_id(edit self) -> Int {
   @model.music.queue.get(@rng.below(@model.music.queue.size + 1))?.id else @rng.below(9)
 }
@@ -83,7 +85,7 @@ fn Run.draw_ask(edit self, phone: Int) -> Ask {
       :join(@draw_name(), token)
     }
     (true, _) => :resume(@tokens[@rng.below(@tokens.size)])
-    (false, 0..=9) => :add([60, 60, 120, 181, 1_200][@rng.below(5)], ["A", "B", "C"][@rng.below(3)])
+    (false, 0..=9) => :add([60, 60, 120, 181, 1_200][@rng.below(5)], @draw_artist())
     (false, 10..=14) => :vote(id, @rng.below(4) > 0)
     (false, 15..=17) => :withdraw(id)
     (false, 18..=20) => :length(id, @draw_correction())
