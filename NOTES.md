@@ -1,7 +1,9 @@
 # Notes
 
 ## Open questions
-None.
+- Should U+0345, the Greek iota that's written below a letter, count for nothing in an artist? It's
+  among the accents that should, but `ᾳ` has always matched its capitals `ΑΙ`, and so `αι`. Rule 22 comes
+  first, so it counts as `ι`, and `ᾳ` doesn't match `α`.
 
 ## Rules that must always hold
 1. Nobody's song goes ahead of mine if they've had more time than I have, however many they add. The
@@ -33,6 +35,8 @@ None.
 18. Only the guest who added a song can change its length.
 19. A correction changes no other song's length, and nobody's votes.
 20. Every phone shows a corrected length, and the start times that follow from it.
+21. Names, artists and titles are shown as they were typed, and none can pass for a line of its own.
+22. Two texts that matched in an earlier version still match.
 
 ## Other rules
 The owner has settled these:
@@ -55,8 +59,8 @@ The rest:
 - A guest who withdraws their song as it plays is charged for the part that was heard.
 - Each guest has one vote for each song, including their own. Repeating a vote changes nothing.
 - The same song may be added twice, so check the queue before retrying an `add` that got no reply.
-- Names and artists match whatever their capitals, and artists whatever the spaces between words.
-  Invisible characters count for nothing, but look-alike letters from two alphabets still differ.
+- Look-alike letters from two alphabets differ, and so do letters such as `ø` and `o`, which Unicode
+  doesn't split into a letter and an accent.
 - An artist can't contain `|`. No name, artist or title may be blank or have a control character.
 - A name counts against each address that joins under it. Each IPv6 address counts by itself.
 - A dropped connection isn't leaving. A guest has left after an hour with no phone connected.

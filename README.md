@@ -30,6 +30,15 @@ that have left. A fourth gets `error too_many_names`, unless there's another rea
 A name is taken while its guest is here, and after they leave, for as long as a song of theirs is in
 the queue.
 
+## What guests type
+Names, artists and titles are shown as they were typed.
+
+- Names and artists match whatever their capitals and their invisible characters.
+- Artists also match whatever the spaces between their words. The curly apostrophes U+2018 and U+2019
+  count as `'`, and the accents U+0300 to U+036F count for nothing, whether they're part of a letter or
+  typed after it. So `Beyoncé` and `BEYONCE` are one artist, but `José` and `Jose` are two guests.
+  The exception is U+0345, the Greek iota that's written below a letter, which counts as `ι`.
+
 ## Hosting
 Start the server with `--host-key KEY`, where KEY has 12 to 64 printable ASCII characters and no
 spaces. A connection that sends `host KEY` is a host until it closes. A wrong key, or any key when

@@ -51,9 +51,19 @@ pub fn Song.new(id: SongId, guest: Seat, added_by: Name, track: Track) -> Song {
   }
 }
 
-// Guests type the same artist with different capitals and spaces.
+// Guests type the same artist with different capitals, spaces, apostrophes and accents. This starts
+// from `visible.key`, so texts that match as names match as artists too.
 fn artist_key(artist: Str) -> u64 {
-  fnv.hash_64(unicode.words(visible.key(artist)).list().join(" "))
+  var plain = ""
+  for c in unicode.nfd(visible.key(artist)).chars {
+    match c {
+      '\u{2018}' | '\u{2019}' => plain.push('\'')
+      '\u{300}'..='\u{36f}' => {}
+      else => plain.push_char(c)
+    }
+  }
+
+  fnv.hash_64(unicode.words(plain).list().join(" "))
 }
 
 expect artist_key("Sigur  Rós") == artist_key("SIGUR RO\u{301}S")
