@@ -810,3 +810,20 @@ test "artists who differ in other ways are still two" with scenarios {
 test "names that differ in an accent are two guests" with scenarios {
   with_server(() => { expect join("José") != join("Jose") })
 }
+
+test "a title keeps a mark of direction, and is refused if it has nothing else" with scenarios {
+  with_server(() => {
+    _ = join("ann")
+    _ = send("speaker", "watch\n")
+    title = "שלום\u{200f}"
+    expect send("ann", "add 100 A | {title}\n") == "ok 1\n"
+    expect titles() == title and receive("speaker").starts_with("add 1 0 ann 100 0 A | {title}\n")
+    expect send("ann", "add 100 A | \u{200e}\u{61c}\nadd 100 A | abc\u{202e}\n")
+      == "error bad_title\n".repeat(2)
+    expect send("bob", "join bob\u{200e}\n") == "error bad_name\n"
+  })
+}
+
+test "a mark of direction doesn't make an artist another one" with scenarios {
+  with_server(() => { expect try_artists("ABBA", "\u{200e}ABBA") == "1 2 4 3" })
+}
