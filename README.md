@@ -38,6 +38,11 @@ Names, artists and titles are shown as they were typed.
   count as `'`, and the accents U+0300 to U+036F count for nothing, whether they're part of a letter or
   typed after it. So `Beyoncé` and `BEYONCE` are one artist, but `José` and `Jose` are two guests.
   The exception is U+0345, the Greek iota that's written below a letter, which counts as `ι`.
+- Invisible characters are kept, and count towards the size. Text with nothing else is blank, and is
+  refused.
+- An artist or a title may have the invisible marks of direction U+200E, U+200F and U+061C, but a name
+  may not. U+202A to U+202E, U+2066 to U+2069, control characters and the separators of lines and
+  paragraphs are refused everywhere.
 
 ## Hosting
 Start the server with `--host-key KEY`, where KEY has 12 to 64 printable ASCII characters and no

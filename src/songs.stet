@@ -17,7 +17,10 @@ pub type Length = Int where 1_000 <= it <= max_length
 pub type Label = Text
   where it.size <= max_label_size
     and not visible.is_blank(it)
-    and it.chars.all(c => not c.is_unsafe_to_print())
+    and it.chars.all(c => not c.is_unsafe_to_print() or is_direction_mark(c))
+
+// Pasted Hebrew and Arabic often have these. Each acts only as an unseen letter of its direction.
+fn is_direction_mark(c: Char) -> Bool { c is '\u{200e}' | '\u{200f}' | '\u{61c}' }
 
 pub data Track { artist: Label, title: Label, length: Length }
 
