@@ -827,3 +827,8 @@ test "a title keeps a mark of direction, and is refused if it has nothing else" 
 test "a mark of direction doesn't make an artist another one" with scenarios {
   with_server(() => { expect try_artists("ABBA", "\u{200e}ABBA") == "1 2 4 3" })
 }
+
+test "an artist is kept apart in Turkish capitals" with scenarios {
+  (one, other) = each(("Barış Manço", "BARIŞ MANÇO"), ("İlhan İrem", "ilhan irem"))
+  with_server(() => { expect try_artists(one, other) == "1 2 4 3" })
+}

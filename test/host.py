@@ -45,5 +45,21 @@ def a_ban_bars_each_address_that_joined_under_the_name():
         Phone(shared).join("ann")
 
 
+def a_name_is_taken_and_banned_in_turkish_capitals():
+    with party("--host-key", KEY):
+        host = Phone("127.0.0.1")
+        assert host.ask(f"host {KEY}") == "ok"
+        Phone("127.0.0.2").join("ipek")
+        Phone("127.0.0.3").join("Işık")
+        for name in ["\u0130pek", "I\u0307pek"]:
+            assert Phone("127.0.0.4").ask(f"join {name}") == "error name_taken"
+        Phone("127.0.0.5").join("Isik")
+        assert host.ask("ban IŞIK") == "ok"
+        assert Phone("127.0.0.6").ask("join ışık") == "error banned"
+        assert host.ask("unban işik") == "ok"
+        Phone("127.0.0.6").join("ışık")
+
+
 a_key_is_12_to_64_printable_characters()
 a_ban_bars_each_address_that_joined_under_the_name()
+a_name_is_taken_and_banned_in_turkish_capitals()

@@ -23,7 +23,8 @@ def party(*options):
 
 class Phone:
     def __init__(self, address):
-        self.lines = socket.create_connection(("127.0.0.1", PORT), 30, (address, 0)).makefile("rw")
+        connection = socket.create_connection(("127.0.0.1", PORT), 30, (address, 0))
+        self.lines = connection.makefile("rw", encoding="utf-8")
 
     def ask(self, request):
         print(request, file=self.lines, flush=True)
