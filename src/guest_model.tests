@@ -1,8 +1,10 @@
 // A plain model of a whole party, which adds the guests and their requests to the model of the
 // queue. It's written from README.md and NOTES.md, and calls none of the server's code.
-import ./model { Model }
+import ./model { Model, plain_name }
 
 const hour = 3_600_000
+
+fn is_same(name: Str, other: Str) -> Bool { plain_name(name) == plain_name(other) }
 
 pub type Ask =
   | join(name: Text, new_token: Text)
@@ -102,11 +104,11 @@ pub fn PartyModel.reply_to_host(edit self, ask: HostAsk, now: Int) -> Text {
       at = @music.queue.find_where(entry => entry.id == id) else return "error no_such_song"
       @music.remove(at, now)
     }
-    :ban(name) | :unban(name) if not @joins.any(it => it.1.equals_no_case_ascii(name)) => {
+    :ban(name) | :unban(name) if not @joins.any(it => is_same(it.1, name)) => {
       return "error no_such_guest"
     }
     :ban(name) => @ban(name, now)
-    :unban(name) => @banned.retain(it => not it.equals_no_case_ascii(name))
+    :unban(name) => @banned.retain(it => not is_same(it, name))
   }
 
   "ok"
@@ -114,23 +116,21 @@ pub fn PartyModel.reply_to_host(edit self, ask: HostAsk, now: Int) -> Text {
 
 fn PartyModel.ban(edit self, name: Str, now: Int) {
   @banned.push(name)
-  guest = @people.find_where(it => it.name.equals_no_case_ascii(name)) else return
+  guest = @people.find_where(it => is_same(it.name, name)) else return
   @leave(guest)
   for at in [1, 0] {
     if @music.queue.get(at)?.guest == guest { @music.remove(at, now) }
   }
 }
 
-pub fn PartyModel.is_banned(self, name: Str) -> Bool {
-  @banned.any(it => it.equals_no_case_ascii(name))
-}
+pub fn PartyModel.is_banned(self, name: Str) -> Bool { @banned.any(it => is_same(it, name)) }
 
 fn PartyModel.join(edit self, person: Person, address: Int) -> Text {
   names = @joins.filter(it => it.0 == address).map(it => it.1) + [person.name]
   if names.any(name => @is_banned(name)) { return "error banned" }
 
   var place = @people.size
-  if @people.find_where(it => it.name.equals_no_case_ascii(person.name)) is some(guest) {
+  if @people.find_where(it => is_same(it.name, person.name)) is some(guest) {
     if @people[guest].is_here or @music.queue.any(entry => entry.guest == guest) {
       return "error name_taken"
     }
@@ -145,7 +145,7 @@ fn PartyModel.join(edit self, person: Person, address: Int) -> Text {
     place = spare.min_by(it => @music.had[it]) else return "error party_full"
   }
 
-  if Set.of(names.map(name => name.lower_ascii())).size > @names_per_address {
+  if Set.of(names.map(name => plain_name(name))).size > @names_per_address {
     return "error too_many_names"
   }
 

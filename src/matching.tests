@@ -17,6 +17,14 @@ const alphabet: List<List<Text>> = [
     "\u{1ec7} e\u{323}\u{302} \u{ca}\u{323}",
     "\u{117} E\u{307}",
   ],
+  [
+    "i I ı İ I\u{307} i\u{307} ı\u{307} İ\u{307} I\u{200d}\u{307}",
+    "í Í ı\u{301} İ\u{301} i\u{307}\u{301}",
+    "ị Ị ı\u{323} İ\u{323} Ị\u{307} I\u{307}\u{323}",
+    "î Î ı\u{302}",
+  ],
+  ["l L"],
+  ["z Z", "ż Ż z\u{307}"],
   ["o O", "ö Ö o\u{308}", "o\u{300} Ò", "o\u{36f}"],
   ["ø Ø", "ǿ ø\u{301}"],
   ["s S", "ş Ş s\u{327}"],
@@ -76,7 +84,18 @@ test "each accent counts for nothing anywhere in an artist, and still counts in 
   }
 }
 
-test "texts that differ only in capitals, or in how a letter is typed, always match" {
+test "every letter matches its capital and its small form" {
+  for code in 0..0x2_0000 {
+    c = Char.of(u32(code)) else continue
+    for retyped in [unicode.upper("{c}"), unicode.lower("{c}")] {
+      if retyped == "{c}" { continue }
+      expect visible.key("{c}") == visible.key(retyped)
+      expect artist_key("{c}") == artist_key(retyped)
+    }
+  }
+}
+
+test "texts that match by Unicode's own rules always match" {
   before = each("a", "I", "\u{3b1}")
   after = each("", "\u{307}", "\u{323}\u{345}")
   for code in 0..0x2_0000 {

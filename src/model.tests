@@ -14,8 +14,10 @@ pub data Entry {
 // What its guest will have been charged once it ends.
 pub fn Entry.cost(self) -> Int { max(@seconds * 1_000, @heard) }
 
-// This only knows the letters that the random parties use.
-fn plain_artist(artist: Str) -> Text { artist.replace("’", "'").replace("é", "e").lower_ascii() }
+// These two only know the letters that the random parties use.
+pub fn plain_name(name: Str) -> Text { name.replace("İ", "i").replace("ı", "i").lower_ascii() }
+
+fn plain_artist(artist: Str) -> Text { plain_name(artist).replace("’", "'").replace("é", "e") }
 
 pub data Model {
   queue: List<Entry> = [],

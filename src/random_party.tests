@@ -61,10 +61,10 @@ fn Run.wait(edit self, time: Int) {
 }
 
 fn Run.draw_name(edit self) -> Text {
-  ["ann", "Ann", "bob", "BOB", "cat", "dan", "eve"][@rng.below(7)]
+  ["ida", "İda", "nıl", "NIL", "cat", "dan", "eve"][@rng.below(7)]
 }
 
-fn Run.draw_artist(edit self) -> Text { ["N'", "N’", "Bé", "BE", "C", "c"][@rng.below(6)] }
+fn Run.draw_artist(edit self) -> Text { ["N'", "N’", "Bé", "BE", "Cı", "CI"][@rng.below(6)] }
 
 fn Run.draw_id(edit self) -> Int {
   @model.music.queue.get(@rng.below(@model.music.queue.size + 1))?.id else @rng.below(9)
