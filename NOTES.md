@@ -61,6 +61,7 @@ The rest:
 - The same song may be added twice, so check the queue before retrying an `add` that got no reply.
 - Look-alike letters from two alphabets differ, and so do letters such as `ø` and `o`, which Unicode
   doesn't split into a letter and an accent.
+- A dot above any `i` counts for nothing in a name, even if that `i` has other accents.
 - An artist can't contain `|`.
 - A name counts against each address that joins under it. Each IPv6 address counts by itself.
 - A dropped connection isn't leaving. A guest has left after an hour with no phone connected.

@@ -33,7 +33,8 @@ the queue.
 ## What guests type
 Names, artists and titles are shown as they were typed.
 
-- Names and artists match whatever their capitals and their invisible characters.
+- Names and artists match whatever their capitals and their invisible characters. `i`, `I`, `ı` and `İ`
+  count as one letter, however the dot of `İ` is typed, so `Işık` and `IŞIK` are one name.
 - Artists also match whatever the spaces between their words. The curly apostrophes U+2018 and U+2019
   count as `'`, and the accents U+0300 to U+036F count for nothing, whether they're part of a letter or
   typed after it. So `Beyoncé` and `BEYONCE` are one artist, but `José` and `Jose` are two guests.

@@ -58,7 +58,7 @@ pub fn Song.new(id: SongId, guest: Seat, added_by: Name, track: Track) -> Song {
 // from `visible.key`, so texts that match as names match as artists too.
 fn artist_key(artist: Str) -> u64 {
   var plain = ""
-  for c in unicode.nfd(visible.key(artist)).chars {
+  for c in visible.key(artist).chars {
     match c {
       '\u{2018}' | '\u{2019}' => plain.push('\'')
       '\u{300}'..='\u{36f}' => {}

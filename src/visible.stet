@@ -15,5 +15,22 @@ pub fn is_blank(text: Str) -> Bool {
   text.chars.all(c => c.is_space() or unicode.is_default_ignorable(c))
 }
 
-// Texts have the same key whatever their capitals and their invisible characters.
-pub fn key(text: Str) -> Text { unicode.name_key(shown(text)) }
+fn is_mark(c: Char) -> Bool {
+  unicode.category(c) is :nonspacing_mark | :spacing_mark | :enclosing_mark
+}
+
+// Texts have the same key whatever their capitals and their invisible characters. Turkish pairs i
+// with İ and ı with I, so all four are one letter. In a key, each accent follows its letter.
+pub fn key(text: Str) -> Text {
+  var kept = "", is_on_i = false
+  for c in unicode.nfd(unicode.name_key(shown(text))).chars {
+    if not is_mark(c) { is_on_i = c is 'i' | 'ı' }
+    match c {
+      'ı' => kept.push('i')
+      '\u{307}' if is_on_i => {}  // This is the dot of İ, which may come after other accents.
+      else => kept.push_char(c)
+    }
+  }
+
+  kept
+}
