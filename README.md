@@ -160,6 +160,14 @@ gets, after `error bad_token`, and after `bye REASON`, where the reason is `full
 There's room for 200 guests with 50 songs each, of 1 to 1,200 seconds. A name may have 64 bytes, an
 artist or a title 256, and a line 1,024.
 
+## Other limits
+- A guest who misses the reply to `join` can't have that name for an hour, unless a host bans and
+  unbans it.
+- A line that's left unfinished for 30 seconds closes the connection, with `bye idle`.
+- A guest can hold back another's song by giving its artist for their own.
+- Wrong keys aren't slowed or logged.
+- Names that only look alike, or look blank, may still be accepted.
+
 ## What's proved
 The proofs are about calls that return, so they don't rule out a panic. They hold with a host too:
 `remove` counts as withdrawing a song, and `ban` as leaving and then withdrawing the announced ones.
@@ -240,13 +248,14 @@ That the server never gives the key away isn't a proof. The compiler keeps it pr
 which reads it, and src/hosts.stet, which only says whether a given key matches.
 
 ## What's only tested
-As well as what's named above: parsing, matching names, ranking by votes, keeping artists apart,
-breaking ties, which spare seat a newcomer gets, which reason any other refusal gives, that an update
-has the fewest moves, the exact order after a `length`, a `remove` or a `ban`, that a repeated command
-or length sends no update, that the party is given the right time, address, key and limit on names,
-that each request reaches the party and its reply is sent, how much a slow phone has to read, that a new
-connection isn't a host, that songs end and absent guests leave promptly, and the pace and time limits
-on connections. Each connection is told apart by a random 62-bit number, which is assumed to be its own.
+As well as what's named above: parsing, which text is refused, matching names and artists, ranking by
+votes, keeping artists apart, breaking ties, which spare seat a newcomer gets, which reason any other
+refusal gives, that an update has the fewest moves, the exact order after a `length`, a `remove` or a
+`ban`, that a repeated command or length sends no update, that the party is given the right time,
+address, key and limit on names, that each request reaches the party and its reply is sent, how much a
+slow phone has to read, that a new connection isn't a host, that songs end and absent guests leave
+promptly, and the pace and time limits on connections. Each connection is told apart by a random
+62-bit number, which is assumed to be its own.
 When a song ends, it's checked at run time that the clock hasn't gone back past its start.
 
 Random parties are played from request lines and checked against a plain model, reply by reply, and
@@ -254,7 +263,8 @@ the whole server is run on a simulated network and a real one.
 
 slow/largest_party.sh fills all 10,000 places. A change then takes about 10 ms, or 50 ms if every
 song has the same artist and length, and a ban two or three times that. Each address's names are kept for the
-whole party, and a join copies them, which takes about 3 ms once 30,000 addresses have joined.
+whole party, and a join copies them, which takes about 3 ms once 30,000 addresses have joined. The script
+also runs slow phones on a full queue, as test/slow_phone.py does with 3,000 songs.
 
 ## The source
 - **order** puts songs in order, and **fairness** says what a fair order is.

@@ -1,4 +1,6 @@
 # Reviews
+Both bugs below have since been fixed, and the owner has settled all fifteen questions. README.md gives
+the rules and the limits as they are now.
 
 ## 2027-01-07, at 2302374
 One small bug, in matching Turkish capitals. None was found in the order, the times or the phones'

@@ -832,3 +832,44 @@ test "an artist is kept apart in Turkish capitals" with scenarios {
   (one, other) = each(("Barış Manço", "BARIŞ MANÇO"), ("İlhan İrem", "ilhan irem"))
   with_server(() => { expect try_artists(one, other) == "1 2 4 3" })
 }
+
+test "a line that's left unfinished for 30 seconds closes the connection" with scenarios {
+  connection = each("stranger", "ann", "speaker", "host")
+  with_host(() => {
+    _ = join("ann")
+    _ = send("speaker", "watch\n")
+    expect send(connection, "vote") == ""
+    wait(27s)
+    expect receive(connection) == ""
+    wait(2s)
+    expect receive(connection) == "bye idle\n"
+  })
+}
+
+test "an update gives a watcher's unfinished line no more time" with scenarios {
+  with_host(() => {
+    _ = send("speaker", "watch\nvote")
+    wait(20s)
+    _ = command("pause")
+    wait(7s)
+    expect receive("speaker").lines() is [update] and update.starts_with("end 1 ")
+    wait(4s)
+    expect receive("speaker") == "bye idle\n"
+  })
+}
+
+test "a guest who misses their token gets the name back after an hour, or a ban" with scenarios {
+  with_host(() => {
+    for name in ["ann", "bob"] {
+      _ = join(name)
+      close(name)
+    }
+
+    wait(59m)
+    expect send("ann", "join ann\njoin bob\n") == "error name_taken\n".repeat(2)
+    for line in ["ban ann", "unban ann"] { _ = command(line) }
+    _ = join("ann")
+    wait(2m)
+    _ = join("bob")
+  })
+}
