@@ -150,8 +150,8 @@ behind gets a `clear` in place of those that it missed, once they come to about 
 whole queue, or there are over 256. So however many it has missed, it's current, and has its reply,
 after reading about twice the whole queue and 128 KB at most, besides what was already on its way. On
 Linux that's under 300 KB, plus the phone's own buffer. A reply comes after the update that shows what
-it did, and a slow phone may get several replies together. Even a fast phone may get a `clear` if it
-sends several requests at once, just as many other guests are reordering a long queue.
+it did, and a slow phone may get several replies together. On an overloaded machine, even a fast phone
+may get a `clear` if it sends several requests at once, just as many guests are reordering a long queue.
 
 The server closes the connection after `error unknown_command`, which a line that isn't UTF-8 also
 gets, after `error bad_token`, and after `bye REASON`, where the reason is `full`, `idle`,

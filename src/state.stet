@@ -66,7 +66,9 @@ pub fn wait_out_burst<E>(meanwhile: fn() fails E) fails E {
   while shared_state.read(Shared, state => state.burst_size > slack / 2) {
     meanwhile()
     before = version()
-    if tasks.sleep(0s) is not :woke { return }
+
+    // A sleep of 0s wouldn't wait for the tasks that have been put back for running long.
+    if tasks.sleep(1ms) is not :woke { return }
     if version() == before {
       shared_state.change(Shared, (state, _) => state.burst_size = 0)
     }
