@@ -2,7 +2,8 @@
 
 A TCP server for a music queue that a party's guests share. It orders the songs by how much playing
 time each guest has had, and keeps a copy of the queue current on every phone. It plays no sound
-itself: the speakers watch the queue as a phone does. The party is kept in memory.
+itself: the speakers watch the queue as a phone does. The party is kept in memory, so a restart
+begins a new one.
 
     stet build
     tmp/main --listen 127.0.0.1:7700
@@ -27,6 +28,7 @@ that have left. A fourth gets `error too_many_names`, unless there's another rea
 `resume` is never limited or counted. If guests share an address, set another limit, from 1 up, with
 `--names-per-address N`.
 
+A dropped connection isn't leaving, but a guest has left after an hour with no phone connected.
 A name is taken while its guest is here, and after they leave, for as long as a song of theirs is in
 the queue.
 
@@ -106,11 +108,8 @@ the most votes, or their oldest in a tie.
 
 ## The protocol
 Requests and replies are lines of UTF-8. Each request is answered in order, with `ok …` or
-`error REASON` (src/refusal.stet lists the reasons). Times are milliseconds on the server's clock,
-which starts at 0. A phone can set its own by NOW.
-
-A line that's empty or only white space gets no reply, and changes nothing. It counts as a request
-for the pace and the minute of silence, which NOTES.md gives.
+`error REASON`. Times are milliseconds on the server's clock, which starts at 0. A phone can set its
+own by NOW. A line that's empty or only white space gets no reply, and changes nothing.
 
 | Request | Reply | What it does |
 |-|-|-|
@@ -129,7 +128,34 @@ for the pace and the minute of silence, which NOTES.md gives.
 | `list` | a line for each song, and `ok NOW` | Each is `song ID START GUEST SECONDS VOTES ARTIST \| TITLE` |
 | `time` | `ok NOW` | Reads the clock |
 
-Those from `host` on work without joining. An update is some of these lines, and always an `end`.
+Those from `host` on work without joining. An artist can't contain `|`, but a title can. The same song
+may be added twice, so check the queue before retrying an `add` that got no reply.
+
+### Errors
+A request that's refused changes nothing. The server closes the connection after the first two of these.
+
+| REASON | What it means |
+|-|-|
+| `unknown_command` | The line isn't one of the requests above, or isn't UTF-8 |
+| `bad_token` | No guest who is here has that token, or that isn't the host's key |
+| `bad_arguments` | The request has too few or too many parts, or an ID isn't a number |
+| `bad_name` | The name is blank, too long or more than one word, or has a refused character |
+| `bad_artist`, `bad_title` | That text is blank or too long, or has a refused character |
+| `bad_length` | SECONDS isn't a whole number from 1 to 1,200 |
+| `already_joined` | This connection already speaks for a guest, so it can't join or resume |
+| `banned` | The name is banned, or this address has joined under one that is |
+| `name_taken` | A guest with that name is here, or has left a song in the queue |
+| `party_full` | All 200 seats belong to guests who are here or have a song in the queue |
+| `too_many_names` | This address has used as many names as it may |
+| `not_joined` | This connection doesn't speak for a guest |
+| `too_many_songs` | The guest already has 50 songs in the queue |
+| `no_such_song` | No song in the queue has that ID |
+| `not_yours` | Another guest added that song |
+| `not_host` | This connection hasn't given the host's key |
+| `no_such_guest` | Nobody has joined this party under that name |
+
+### Updates
+An update is some of these lines, and always an `end`.
 Apply them in order, and redraw at the `end`. AFTER is the song that it goes behind, or 0 for the front.
 
     clear                   empty your copy, since the whole queue follows
@@ -150,20 +176,31 @@ behind gets a `clear` in place of those that it missed, once they come to about 
 whole queue, or there are over 256. So however many it has missed, it's current, and has its reply,
 after reading about twice the whole queue and 128 KB at most, besides what was already on its way. On
 Linux that's under 300 KB, plus the phone's own buffer. A reply comes after the update that shows what
-it did, and a slow phone may get several replies together. On an overloaded machine, even a fast phone
-may get a `clear` if it sends several requests at once, just as many guests are reordering a long queue.
+it did. A slow phone may get several replies together, well after its requests took effect. On an
+overloaded machine, even a fast phone may get a `clear` if it sends several requests at once, just as
+many guests are reordering a long queue.
 
-The server closes the connection after `error unknown_command`, which a line that isn't UTF-8 also
-gets, after `error bad_token`, and after `bye REASON`, where the reason is `full`, `idle`,
-`line_too_long` or `shutting_down`.
+### The pace, and hanging up
+A connection may send 100 requests at once, and is then slowed to 20 a second. Those beyond the pace
+aren't refused, but wait their turn. An empty line counts as a request, both for the pace and for the
+minute of silence below.
 
+The server closes a connection that goes a minute without reading what it's sent. It also closes one
+after sending `bye REASON`.
+
+| REASON | What it means |
+|-|-|
+| `idle` | A line was left unfinished for 30 seconds, or a connection that isn't a guest's, a host's or watching was silent for a minute |
+| `line_too_long` | A line had more than 1,024 bytes |
+| `full` | The server has no room for this connection. Once three quarters of its connections are in use, an address that has 16 gets no more |
+| `shutting_down` | The server is stopping, as it does on SIGTERM |
+
+## Limits
 There's room for 200 guests with 50 songs each, of 1 to 1,200 seconds. A name may have 64 bytes, an
 artist or a title 256, and a line 1,024.
 
-## Other limits
 - A guest who misses the reply to `join` can't have that name for an hour, unless a host bans and
   unbans it.
-- A line that's left unfinished for 30 seconds closes the connection, with `bye idle`.
 - A guest can hold back another's song by giving its artist for their own.
 - Wrong keys aren't slowed or logged.
 - Names that only look alike, or look blank, may still be accepted.
