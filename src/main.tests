@@ -4,9 +4,30 @@ import tasks
 import server/scenarios { checkpoint, close, send_sigterm, wait, write_bytes, write_bytes_until }
 import ./mirror { Mirror }
 
+const key = "open-sesame-123"
+
+// Each of Unicode's white space characters, apart from the line feed.
+const spaces = "\t\u{b}\u{c}\r \u{85}\u{a0}\u{1680}\u{2000}\u{2001}\u{2002}\u{2003}\u{2004}"
+  + "\u{2005}\u{2006}\u{2007}\u{2008}\u{2009}\u{200a}\u{2028}\u{2029}\u{202f}\u{205f}\u{3000}"
+
 fn with_server(options: Str = "", scenario: fn()) {
   arguments = "--listen 127.0.0.1:8090 {options}"
   scenarios.run(main, settings: arguments.words().list(), scenario)
+}
+
+// The connection called "host" has given the key, and hasn't joined.
+fn with_host(scenario: fn()) {
+  with_server("--host-key {key}", () => {
+    expect send("host", "host {key}\n") == "ok\n"
+    scenario()
+  })
+}
+
+fn with_ann_and_bob(scenario: fn()) {
+  with_host(() => {
+    for name in ["ann", "bob"] { _ = join(name) }
+    scenario()
+  })
 }
 
 // Sends text on the named connection, which stays open, and returns what arrives within a second.
@@ -16,9 +37,45 @@ fn send(connection: Str, text: Str) -> Text {
 
 fn receive(connection: Str) -> Text { send(connection, "") }
 
+// Sends many requests, and waits for their one-line replies.
+fn send_all(connection: Str, requests: Str) -> List<Text> {
+  count = requests.count("\n")
+  reply =
+    write_bytes_until(connection, requests, 1m, it => it.bytes().count(b => b == '\n') >= count)
+  reply.bytes().utf8_lossy().lines().map(line => Text(line))
+}
+
+// The requests get just this one line, and then the server closes the connection.
+fn expect_hang_up(connection: Str, requests: [u8], last_line: Str) {
+  reply = write_bytes(connection, requests, 1s)
+  expect reply.bytes() == "{last_line}\n"
+  expect reply.is_closed()
+}
+
 // Joins on a connection that has the guest's name, and returns the token.
 fn join(name: Str) -> Text {
   send(name, "join {name}\n").trim().strip_prefix("ok ") else panic("{name} couldn't join")
+}
+
+// Each song has an artist of its own, and its id for a title.
+fn add_songs(guest: Str, seconds: Int, new_ids: [Int]) {
+  requests = new_ids.map(id => "add {seconds} A{id} | {id}\n").join("")
+  expect send(guest, requests) == new_ids.map(id => "ok {id}\n").join("")
+}
+
+fn correct(guest: Str, id: Int, seconds: Int) {
+  expect send(guest, "length {id} {seconds}\n") == "ok\n"
+}
+
+// Sends a host's command that's accepted, and returns the time.
+fn command(line: Str) -> Int {
+  reply = send("host", "{line}\ntime\n")
+  expect reply.starts_with("ok\nok ")
+  last_number(reply)
+}
+
+fn last_number(text: Str) -> Int {
+  text.trim().cut_last(' ').1?.to_int() else panic("no number")
 }
 
 // The songs' lines in the reply to `list`.
@@ -34,8 +91,52 @@ fn listing() -> List<List<Text>> {
 
 fn titles() -> Text { listing().map(words => words[words.size - 1]).join(" ") }
 
+// The order of songs that have their ids for titles, as those from `add_songs` do.
+fn ids() -> Text {
+  songs = listing()
+  expect songs.all(words => words.last() == words[1])
+  songs.map(words => words[1]).join(" ")
+}
+
 fn start_times() -> List<Int> {
   listing().map(words => words[2].to_int() else panic("no time"))
+}
+
+// Sends each connection's requests, which include a `watch`, at the same time as the others'. Every
+// copy then has to have the same version, and show what `list` does.
+fn act_at_once_and_compare_copies(scripts: [(Str, Str)]) {
+  heard = simulate(only: [], () => tasks.map(scripts, script => send(script.0, script.1)))
+  var versions = Set<Int>()
+  for at, (name, _) in scripts {
+    var phone = Mirror()
+    phone.follow(heard[at] + receive(name))
+    expect phone.screen() == listed()
+    versions.add(phone.version)
+  }
+
+  expect versions.size == 1
+}
+
+// Ten guests add 500 long titles, which is more than the network holds for a phone that isn't
+// reading.
+fn leave_watchers_far_behind() {
+  label = "x".repeat(250)
+  for guest in 0..10 {
+    _ = join("guest{guest}")
+    replies = send_all("guest{guest}", "add 600 {label} | {label}\n".repeat(50))
+    expect replies.last() == "ok {50 * (guest + 1)}"
+  }
+}
+
+// Returns the order of four songs, of which the second and the third are by these artists.
+fn try_artists(second: Str, third: Str) -> Text {
+  _ = join("ann")
+  for at, artist in ["Tarkan", second, third, "Sezen"] {
+    expect send("ann", "add 100 {artist} | {at + 1}\n") == "ok {at + 1}\n"
+    expect listed().contains(" ann 100 0 {artist} | {at + 1}\n")
+  }
+
+  ids()
 }
 
 test "each guest has a name and a token of their own" with scenarios {
@@ -116,9 +217,7 @@ test "a guest keeps their songs through a dropped connection" with scenarios {
     _ = send("ann", "add 60 A | a1\nadd 60 B | a2\nadd 60 C | a3\n")
     close("ann")
 
-    reply = write_bytes("thief", "resume {"0".repeat(32)}\nresume {token}\n", 1s)
-    expect reply.bytes() == "error bad_token\n"
-    expect reply.is_closed()
+    expect_hang_up("thief", "resume {"0".repeat(32)}\nresume {token}\n", "error bad_token")
 
     expect send("ann", "withdraw 3\nresume {token}\n") == "error not_joined\nok ann\n"
     expect send("ann", "withdraw 3\n") == "ok\n"
@@ -208,31 +307,13 @@ test "a guest's copy shows a change before the reply to it" with scenarios {
 
 test "every copy is the same after guests act at once" with scenarios {
   with_server(() => {
-    scripts = [
+    for name in ["ann", "bob", "cat"] { _ = join(name) }
+    act_at_once_and_compare_copies([
       ("ann", "watch\nadd 200 A | a1\nadd 90 B | a2\nadd 300 A | a3\nvote 5\nwithdraw 1\n"),
       ("bob", "add 100 A | b1\nadd 400 C | b2\nwatch\nvote 6\nadd 50 B | b3\nwithdraw 2\n"),
       ("cat", "add 150 B | c1\nvote 4\nadd 70 C | c2\nleave\nwatch\n"),
-    ]
-    for (name, _) in scripts { _ = join(name) }
-    heard = simulate(only: [], () => tasks.map(scripts, script => send(script.0, script.1)))
-    var versions = Set<Int>()
-    for at, (name, _) in scripts {
-      var phone = Mirror()
-      phone.follow(heard[at] + receive(name))
-      expect phone.screen() == listed()
-      versions.add(phone.version)
-    }
-
-    expect versions.size == 1
+    ])
   })
-}
-
-// Sends many requests, and waits for their one-line replies.
-fn send_all(connection: Str, requests: Str) -> List<Text> {
-  count = requests.count("\n")
-  reply =
-    write_bytes_until(connection, requests, 1m, it => it.bytes().count(b => b == '\n') >= count)
-  reply.bytes().utf8_lossy().lines().map(line => Text(line))
 }
 
 test "a flood of requests is slowed, and all are answered" with scenarios {
@@ -248,13 +329,7 @@ test "a phone that stops reading holds nobody up, and then gets the whole queue"
   with_server("--names-per-address 10", () => {
     var phone = Mirror()
     phone.follow(send("slow", "watch\n"))
-    label = "x".repeat(250)
-    for guest in 0..10 {
-      _ = join("guest{guest}")
-      replies = send_all("guest{guest}", "add 600 {label} | {label}\n".repeat(50))
-      expect replies.last() == "ok {50 * (guest + 1)}"
-    }
-
+    leave_watchers_far_behind()
     heard = receive("slow")
     expect heard.contains("\nclear\n")
     phone.follow(heard)
@@ -268,12 +343,7 @@ test "a phone that's far behind has all its replies before it's closed" with sce
     each(("dance", "error unknown_command"), ("x".repeat(2_000), "bye line_too_long"))
   with_server("--names-per-address 10", () => {
     _ = send("slow", "watch\n")
-    label = "x".repeat(250)
-    for guest in 0..10 {
-      _ = join("guest{guest}")
-      _ = send_all("guest{guest}", "add 600 {label} | {label}\n".repeat(50))
-    }
-
+    leave_watchers_far_behind()
     heard = send("slow", "leave\npause\n{last}\n")
     expect heard.ends_with(
       "\nend 500 {start_times()[0]}\nerror not_joined\nerror not_host\n{answer}\n"
@@ -283,10 +353,8 @@ test "a phone that's far behind has all its replies before it's closed" with sce
 
 test "a line that isn't a command closes the connection" with scenarios {
   with_server(() => {
-    reply = write_bytes("a", "dance\njoin ann\n", 1s)
-    expect reply.bytes() == "error unknown_command\n"
-    expect reply.is_closed()
-    expect send("b", "x".repeat(2_000)) == "bye line_too_long\n"
+    expect_hang_up("a", "dance\njoin ann\n", "error unknown_command")
+    expect_hang_up("b", "x".repeat(2_000), "bye line_too_long")
   })
 }
 
@@ -294,16 +362,10 @@ test "a stray Enter gets no reply, and doesn't hang up" with scenarios {
   with_server(() => {
     _ = join("ann")
     expect send("ann", "\n\r\n  \nadd 100 ABBA | Waterloo\n") == "ok 1\n"
-    reply = write_bytes("ann", "lst\n", 1s)
-    expect reply.bytes() == "error unknown_command\n"
-    expect reply.is_closed()
+    expect_hang_up("ann", "lst\n", "error unknown_command")
     expect send("bob", "\njoin bob\n").words().list() is ["ok", token] and token.size == 32
   })
 }
-
-// Each of Unicode's white space characters, apart from the line feed.
-const spaces = "\t\u{b}\u{c}\r \u{85}\u{a0}\u{1680}\u{2000}\u{2001}\u{2002}\u{2003}\u{2004}"
-  + "\u{2005}\u{2006}\u{2007}\u{2008}\u{2009}\u{200a}\u{2028}\u{2029}\u{202f}\u{205f}\u{3000}"
 
 test "a line of any white space changes nothing, whoever sends it" with scenarios {
   connection = each("stranger", "ann", "speaker", "host")
@@ -315,16 +377,14 @@ test "a line of any white space changes nothing, whoever sends it" with scenario
     expect send(connection, "\n{lines}{spaces}\n") == ""
     expect send(connection, "{lines}vote 2\n{lines}")
       == if connection == "ann" { "error no_such_song\n" } else { "error not_joined\n" }
-    expect receive("speaker") == "" and titles() == "1"
+    expect receive("speaker") == "" and ids() == "1"
   })
 }
 
 test "a line with anything but white space is answered" with scenarios {
   line = each(concat([" ", [0xa0]]), concat([[0]]), concat(["\u{200b}"]), concat([spaces, "x"]))
   with_server(() => {
-    reply = write_bytes("a", concat(["\n", line, "\ntime\n"]), 1s)
-    expect reply.bytes() == "error unknown_command\n"
-    expect reply.is_closed()
+    expect_hang_up("a", concat(["\n", line, "\ntime\n"]), "error unknown_command")
   })
 }
 
@@ -387,33 +447,17 @@ test "a shutdown doesn't wait for an idle guest" with scenarios {
   })
 }
 
-const key = "open-sesame-123"
-
-// The connection called "host" has given the key, and hasn't joined.
-fn with_host(scenario: fn()) {
-  with_server("--host-key {key}", () => {
-    expect send("host", "host {key}\n") == "ok\n"
-    scenario()
-  })
-}
-
 test "a wrong key closes the connection, even a guest's or a host's" with scenarios {
   connection = each("stranger", "ann", "host")
   with_host(() => {
     _ = join("ann")
-    reply = write_bytes(connection, "host open-sesame-124\nhost {key}\n", 1s)
-    expect reply.bytes() == "error bad_token\n"
-    expect reply.is_closed()
+    expect_hang_up(connection, "host open-sesame-124\nhost {key}\n", "error bad_token")
   })
 }
 
 test "nobody is a host if no key was set" with scenarios {
   given = each("", key)
-  with_server(() => {
-    reply = write_bytes("a", "host {given}\n", 1s)
-    expect reply.bytes() == "error bad_token\n"
-    expect reply.is_closed()
-  })
+  with_server(() => { expect_hang_up("a", "host {given}\n", "error bad_token") })
 }
 
 test "a host may stay silent, and may give the key again" with scenarios {
@@ -421,23 +465,6 @@ test "a host may stay silent, and may give the key again" with scenarios {
     wait(2h)
     expect send("host", "host {key}\nleave\n") == "ok\nerror not_joined\n"
   })
-}
-
-// Each song has an artist of its own.
-fn add_songs(guest: Str, seconds: Int, ids: [Int]) {
-  requests = ids.map(id => "add {seconds} A{id} | {id}\n").join("")
-  expect send(guest, requests) == ids.map(id => "ok {id}\n").join("")
-}
-
-fn last_number(text: Str) -> Int {
-  text.trim().cut_last(' ').1?.to_int() else panic("no number")
-}
-
-// Sends a host's command that's accepted, and returns the time.
-fn command(line: Str) -> Int {
-  reply = send("host", "{line}\ntime\n")
-  expect reply.starts_with("ok\nok ")
-  last_number(reply)
 }
 
 test "only the connection that gave the key is a host" with scenarios {
@@ -495,7 +522,7 @@ test "a pause outlasts its host, and songs that are added wait for its end" with
     add_songs("ann", 100, [1, 2, 3])
     add_songs("bob", 100, [4, 5])
     wait(10m)
-    expect titles() == "1 2 4 5 3"
+    expect ids() == "1 2 4 5 3"
     expect send("speaker", "watch\n").contains("\nend 6 {at} paused {at}\n")
 
     expect send("host", "host {key}\n") == "ok\n"
@@ -511,9 +538,9 @@ test "an absent guest's hour runs during a pause" with scenarios {
     _ = command("pause")
     close("ann")
     wait(59m)
-    expect titles() == "1 2 3"
+    expect ids() == "1 2 3"
     wait(2m)
-    expect titles() == "1 2"
+    expect ids() == "1 2"
   })
 }
 
@@ -524,12 +551,12 @@ test "a song that's removed during a pause costs only what was heard" with scena
     add_songs("ann", 100, [1])
     add_songs("bob", 3, [2, 3, 4, 5])
     add_songs("ann", 100, [6])
-    expect titles() == "1 2 3 4 5 6"
+    expect ids() == "1 2 3 4 5 6"
     wait(500ms)
     at = command("pause")
     wait(7s)
     _ = command("remove 1")
-    expect titles() == "2 6 3 4 5"
+    expect ids() == "2 6 3 4 5"
     expect send("speaker", "watch\n").contains("\nend 8 {at} paused {at}\n")
   })
 }
@@ -542,7 +569,7 @@ test "a host may remove another guest's song, but not withdraw it" with scenario
     add_songs("bob", 100, [4, 5])
     start = start_times()[0]
     expect send("bob", "host {key}\nwithdraw 2\nremove 2\n") == "ok\nerror not_yours\nok\n"
-    expect titles() == "1 4 3 5" and start_times()[0] == start
+    expect ids() == "1 4 3 5" and start_times()[0] == start
     expect send("bob", "remove 2\n") == "error no_such_song\n"
   })
 }
@@ -553,7 +580,7 @@ test "a host can skip the song of a guest who has left" with scenarios {
     add_songs("ann", 1_200, [1, 2])
     expect send("ann", "leave\n") == "ok\n"
     time = command("remove 1")
-    expect titles() == "2" and start_times() == [time]
+    expect ids() == "2" and start_times() == [time]
   })
 }
 
@@ -565,7 +592,7 @@ test "a ban takes a guest's songs, votes and token, in one update" with scenario
     add_songs("bob", 100, [4, 5])
     add_songs("cat", 100, [6, 7])
     expect send("ann", "vote 5\n") == "ok\n"
-    expect titles() == "1 2 5 6 4 7 3"
+    expect ids() == "1 2 5 6 4 7 3"
     var phone = Mirror()
     phone.follow(send("speaker", "watch\n"))
 
@@ -574,7 +601,7 @@ test "a ban takes a guest's songs, votes and token, in one update" with scenario
     expect update.count("end ") == 1 and update.ends_with("\nend 9 {time}\n")
     phone.follow(update)
     expect phone.screen() == listed()
-    expect titles() == "4 6 5 7" and listing().all(words => words[5] == "0")
+    expect ids() == "4 6 5 7" and listing().all(words => words[5] == "0")
     expect send("ann", "add 60 A | a\njoin ann\n") == "error not_joined\nerror banned\n"
     expect send("tablet", "resume {token}\n") == "error bad_token\n"
 
@@ -592,12 +619,12 @@ test "a ban takes the announced song of a guest who has left" with scenarios {
     add_songs("ann", 1_200, [2, 3])
     add_songs("cat", 100, [4])
     expect send("ann", "leave\n") == "ok\n"
-    expect titles() == "1 2 4"
+    expect ids() == "1 2 4"
     start = start_times()[0]
     _ = send("speaker", "watch\n")
 
     _ = command("ban ann")
-    expect titles() == "1 4" and receive("speaker") == "drop 2\nend 6 {start}\n"
+    expect ids() == "1 4" and receive("speaker") == "drop 2\nend 6 {start}\n"
     _ = command("ban ann")
     expect receive("speaker") == ""
     expect send("host", "ban zed\nunban zed\nban a b\n")
@@ -608,34 +635,17 @@ test "a ban takes the announced song of a guest who has left" with scenarios {
 test "hosts and guests who act at once leave every copy the same, and nothing of a banned guest's"
     with scenarios {
   with_host(() => {
-    scripts = [
+    for name in ["ann", "bob"] { _ = join(name) }
+    act_at_once_and_compare_copies([
       (
         "ann",
         "watch\nadd 200 A | a1\nadd 90 B | a2\nvote 1\nvote 2\nleave\njoin ann\nadd 9 C | a3\n",
       ),
       ("bob", "watch\nadd 100 A | b1\nhost {key}\npause\nadd 400 C | b2\nremove 1\nplay\n"),
       ("host", "watch\npause\nremove 1\nban ann\nplay\n"),
-    ]
-    for name in ["ann", "bob"] { _ = join(name) }
-    heard = simulate(only: [], () => tasks.map(scripts, script => send(script.0, script.1)))
+    ])
     expect listing().all(words => words[3] == "bob" and words[5] == "0")
-    for at, (name, _) in scripts {
-      var phone = Mirror()
-      phone.follow(heard[at] + receive(name))
-      expect phone.screen() == listed()
-    }
   })
-}
-
-fn with_ann_and_bob(scenario: fn()) {
-  with_host(() => {
-    for name in ["ann", "bob"] { _ = join(name) }
-    scenario()
-  })
-}
-
-fn correct(guest: Str, id: Int, seconds: Int) {
-  expect send(guest, "length {id} {seconds}\n") == "ok\n"
 }
 
 test "a correction that's refused changes nothing" with scenarios {
@@ -673,14 +683,14 @@ test "the songs that are waiting are ordered by the new length" with scenarios {
   with_ann_and_bob(() => {
     add_songs("ann", 100, [1, 2, 3])
     add_songs("bob", 100, [4, 5])
-    expect titles() == "1 2 4 5 3"
+    expect ids() == "1 2 4 5 3"
     start = start_times()[0]
     _ = send("speaker", "watch\n")
     correct("bob", 4, 300)
     expect receive("speaker") == "move 5 3\nlength 4 300\nend 6 {start}\n"
-    expect titles() == "1 2 4 3 5" and start_times()[4] == start + 600_000
+    expect ids() == "1 2 4 3 5" and start_times()[4] == start + 600_000
     correct("bob", 4, 100)
-    expect titles() == "1 2 4 5 3"
+    expect ids() == "1 2 4 5 3"
   })
 }
 
@@ -688,11 +698,11 @@ test "a corrected song keeps its votes, and is no newer" with scenarios {
   with_ann_and_bob(() => {
     add_songs("ann", 100, [1, 2, 3, 4, 5])
     expect send("bob", "vote 5\n") == "ok\n"
-    expect titles() == "1 2 5 3 4"
+    expect ids() == "1 2 5 3 4"
     start = start_times()[0]
     correct("ann", 5, 200)
     correct("ann", 3, 200)
-    expect titles() == "1 2 5 3 4" and listing()[2][5] == "1"
+    expect ids() == "1 2 5 3 4" and listing()[2][5] == "1"
     expect start_times()[4] == start + 600_000
   })
 }
@@ -702,10 +712,10 @@ test "the playing song's new length counts in its guest's turns" with scenarios 
     add_songs("ann", 100, [1])
     add_songs("bob", 100, [2, 3])
     add_songs("ann", 100, [4])
-    expect titles() == "1 2 4 3"
+    expect ids() == "1 2 4 3"
     start = start_times()[0]
     correct("ann", 1, 300)
-    expect titles() == "1 2 3 4"
+    expect ids() == "1 2 3 4"
     expect start_times() == [start, start + 300_000, start + 400_000, start + 500_000]
   })
 }
@@ -716,7 +726,7 @@ test "the playing song ends at its new length, longer or shorter" with scenarios
     start = start_times()[0]
     wait(4s)
     second_start = last_number(send("speaker", "watch\n").cut_text("\nok ").0)
-    expect titles() == "2" and 0 <= second_start - (start + 4_000) <= 10
+    expect ids() == "2" and 0 <= second_start - (start + 4_000) <= 10
     correct("ann", 2, 3)
     wait(3s)
     update = receive("speaker")
@@ -751,11 +761,11 @@ test "a song that's corrected to less than was heard ends, and costs what was he
     correct("ann", 1, 1)
     if is_paused {
       wait(10m)
-      expect titles() == "1 2 3 4 6 5" and start_times()[..2] == [start, start + 1_000]
+      expect ids() == "1 2 3 4 6 5" and start_times()[..2] == [start, start + 1_000]
       _ = command("play")
     }
 
-    expect titles() == "2 3 4 6 5"
+    expect ids() == "2 3 4 6 5"
     expect receive("speaker").contains("length 1 1\nend {if is_paused { 8 } else { 7 }} {start}")
   })
 }
@@ -765,31 +775,14 @@ test "corrections that arrive at once leave every copy the same" with scenarios 
     add_songs("ann", 100, [1, 2, 3])
     add_songs("bob", 100, [4, 5])
     wait(2s)
-    scripts = [
+    act_at_once_and_compare_copies([
       ("ann", "watch\nlength 1 1\nlength 3 300\nlength 4 9\nvote 5\nlength 2 50\n"),
       ("bob", "length 4 400\nwatch\nvote 3\nlength 5 70\nlength 3 9\n"),
       ("host", "watch\npause\nremove 2\nplay\n"),
-    ]
-    heard = simulate(only: [], () => tasks.map(scripts, script => send(script.0, script.1)))
+    ])
     expect listing().map(words => "{words[1]} {words[4]} {words[5]}").sorted()
       == ["3 300 1", "4 400 0", "5 70 1"]
-    for at, (name, _) in scripts {
-      var phone = Mirror()
-      phone.follow(heard[at] + receive(name))
-      expect phone.screen() == listed()
-    }
   })
-}
-
-// Returns the order of four songs, of which the second and the third are by these artists.
-fn try_artists(second: Str, third: Str) -> Text {
-  _ = join("ann")
-  for at, artist in ["Tarkan", second, third, "Sezen"] {
-    expect send("ann", "add 100 {artist} | {at + 1}\n") == "ok {at + 1}\n"
-    expect listed().contains(" ann 100 0 {artist} | {at + 1}\n")
-  }
-
-  titles()
 }
 
 test "an artist is kept apart whatever their apostrophes and accents" with scenarios {
