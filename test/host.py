@@ -45,6 +45,18 @@ def a_ban_bars_each_address_that_joined_under_the_name():
         Phone(shared).join("ann")
 
 
+def a_ban_does_not_bar_an_address_that_only_resumed():
+    first, second = "127.0.0.2", "127.0.0.3"
+    with party("--host-key", KEY):
+        host = Phone("127.0.0.1")
+        assert host.ask(f"host {KEY}") == "ok"
+        token = Phone(first).join("ann")
+        assert Phone(second).ask(f"resume {token}") == "ok ann"
+        assert host.ask("ban ann") == "ok"
+        assert Phone(first).ask("join eve") == "error banned"
+        Phone(second).join("eve")
+
+
 def a_name_is_taken_and_banned_in_turkish_capitals():
     with party("--host-key", KEY):
         host = Phone("127.0.0.1")
@@ -62,4 +74,5 @@ def a_name_is_taken_and_banned_in_turkish_capitals():
 
 a_key_is_12_to_64_printable_characters()
 a_ban_bars_each_address_that_joined_under_the_name()
+a_ban_does_not_bar_an_address_that_only_resumed()
 a_name_is_taken_and_banned_in_turkish_capitals()

@@ -16,6 +16,14 @@ test "a line that isn't a command closes the connection" with scenarios {
   })
 }
 
+test "a line may have 1,024 bytes" with scenarios {
+  with_server(() => {
+    expect send("a", "time{" ".repeat(1_020)}\n").words().list() is ["ok", now]
+      and now.to_int() is not none
+    expect_hang_up("a", "time{" ".repeat(1_021)}\n", "bye line_too_long")
+  })
+}
+
 test "a stray Enter gets no reply, and doesn't hang up" with scenarios {
   with_server(() => {
     _ = join("ann")
@@ -143,5 +151,19 @@ test "a shutdown doesn't wait for an idle guest" with scenarios {
     send_sigterm()
     expect since.exit_codes() == [0]
     expect checkpoint().at - since.at < 1000
+  })
+}
+
+test "a shutdown says goodbye to a guest, a host and a watcher" with scenarios {
+  with_host(() => {
+    _ = join("ann")
+    _ = send("speaker", "watch\n")
+    since = checkpoint()
+    send_sigterm()
+    for connection in ["ann", "host", "speaker"] {
+      expect_hang_up(connection, "", "bye shutting_down")
+    }
+
+    expect since.exit_codes() == [0]
   })
 }

@@ -184,6 +184,17 @@ test "a ban takes the announced song of a guest who has left" with scenarios {
   })
 }
 
+test "a host who bans themselves is still a host, and their address can lift the ban"
+    with scenarios {
+  with_server("--host-key {key}", () => {
+    _ = join("bob")
+    expect send("bob", "host {key}\nban bob\nadd 100 A | a\njoin bob\npause\n")
+      == "ok\nok\nerror not_joined\nerror banned\nok\n"
+    expect send("other", "host {key}\nunban bob\n") == "ok\nok\n"
+    _ = join("bob")
+  })
+}
+
 test "hosts and guests who act at once leave every copy the same, and nothing of a banned guest's"
     with scenarios {
   with_host(() => {

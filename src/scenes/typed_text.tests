@@ -33,6 +33,18 @@ test "artists who differ in other ways are still two" with scenarios {
   with_server(() => { expect try_artists(one, other) == "1 2 3 4" })
 }
 
+test "an iota below a letter counts as an iota, and not as an accent" with scenarios {
+  (other, order) = each(("\u{391}\u{399}", "1 2 4 3"), ("\u{3b1}", "1 2 3 4"))
+  with_server(() => { expect try_artists("\u{1fb3}", other) == order })
+}
+
+test "a name may have 64 bytes, however few letters that is" with scenarios {
+  with_server(() => {
+    expect send("a", "join {"\u{e9}".repeat(33)}\n") == "error bad_name\n"
+    _ = join("\u{e9}".repeat(32))
+  })
+}
+
 test "names that differ in an accent are two guests" with scenarios {
   with_server(() => { expect join("José") != join("Jose") })
 }
