@@ -3,6 +3,7 @@ import ./guests { PhoneId }
 import ./mirror { Mirror }
 import ./requests { Change }
 import ./songs { Track }
+import ./wire
 
 const ann = PhoneId(1)
 
