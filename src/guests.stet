@@ -3,10 +3,9 @@ import addr { Addr }
 import sha256
 import ./addresses { NameLimit, UsedNames, is_counted }
 import ./refusal { Refusal }
-import ./visible
+import ./typed_text { Name }
 
 pub const max_guests = 200
-const max_name_size = 64
 
 // Phones drop their connections in a pocket, so a guest has gone home only after this long without
 // one, in milliseconds.
@@ -14,12 +13,6 @@ const max_absence = 60 * 60 * 1_000
 
 // A guest's number. Seats are given out in order of arrival, and reused once all have been taken.
 pub type Seat = Int where 0 <= it < max_guests
-
-// Every phone shows a name as one word of a line, so it mustn't be able to pass for anything more.
-pub type Name = Text
-  where it.size <= max_name_size
-    and not visible.is_blank(it)
-    and it.chars.all(c => not c.is_space() and not c.is_unsafe_to_print())
 
 // The secret that lets a guest connect again, or from a second phone.
 pub type Token = Text
@@ -40,7 +33,7 @@ pub type Roster {
   pub readonly used_names: Frozen<UsedNames>,  // It's shared, so that only a join copies it.
   pub readonly banned: Frozen<Set<Text>> = Frozen.of(Set()),  // the keys of the banned names
 } where guests.size <= max_guests
-  claim every guest in @guests { guest.name_key == visible.key(guest.name) }
+  claim every guest in @guests { guest.name_key == typed_text.key(guest.name) }
 
   // No name has two seats, so a guest can't come back to a fresh one.
   claim @guests.all_distinct(guest => guest.name_key)
@@ -162,7 +155,7 @@ pub fn Roster.find_seat(self, key: Text) -> Seat? {
 
 // Returns the key of a name that has joined, even if its seat has since gone to a newcomer.
 pub fn Roster.known_key(self, name: Name) -> Text {
-  key = visible.key(name)
+  key = typed_text.key(name)
   if not @used_names.has_anywhere(key) { fail Refusal.no_such_guest }
   key
 }
@@ -199,7 +192,7 @@ pub fn Roster.join(
   token: Token,
   free: [Seat] = [],
 ) {
-  spec key = visible.key(name)
+  spec key = typed_text.key(name)
   claim if succeeds { has_joined(old self, self, phone, key, token) }
   claim if succeeds and @seat_of(phone) is some(seat) { @name_of(seat) == name }
   claim if succeeds { is_counted(old @used_names, @used_names, address, key) }
@@ -226,7 +219,7 @@ pub fn Roster.join(
   }
 
   if @phones.has(phone) { fail Refusal.already_joined }
-  guest = Guest { name, name_key: visible.key(name), token }
+  guest = Guest { name, name_key: typed_text.key(name), token }
   if @is_banned(guest.name_key) or @used_names.has_any(address, @banned) { fail Refusal.banned }
 
   // Someone who comes back gets their old seat, and with it the time that they've had.

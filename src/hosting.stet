@@ -4,7 +4,7 @@ part of party
 spec fn takes_song(command: Command, song: Song) -> Bool {
   match command {
     :remove(id) => song.id == id
-    :ban(name) => visible.key(song.credits.added_by) == visible.key(name)
+    :ban(name) => typed_text.key(song.credits.added_by) == typed_text.key(name)
     :pause | :play | :unban(_) => false
   }
 }
@@ -71,7 +71,7 @@ pub fn Party.obey(edit self, _host: Host, command: Command, now: Int) {
 
   // Only a guest who is banned loses their seat or their votes, and nobody gets any back.
   claim every guest: Seat {
-    (command is :ban(name) and roster.holder(guest) == visible.key(name))
+    (command is :ban(name) and roster.holder(guest) == typed_text.key(name))
       or (stays(roster, @roster, guest) and keeps_votes(lineup, @lineup, guest))
   }
 
@@ -79,12 +79,12 @@ pub fn Party.obey(edit self, _host: Host, command: Command, now: Int) {
 
   // Any name that has joined can be banned, and it stays so until it's unbanned.
   claim if command is :ban(name) | :unban(name) {
-    succeeds == any address: Addr { roster.used_names.has(address, visible.key(name)) }
+    succeeds == any address: Addr { roster.used_names.has(address, typed_text.key(name)) }
   }
 
   claim every key: Text {
     @roster.banned.has(key)
-      == if succeeds and command is :ban(name) | :unban(name) and visible.key(name) == key {
+      == if succeeds and command is :ban(name) | :unban(name) and typed_text.key(name) == key {
         command is :ban(_)
       } else {
         roster.banned.has(key)
@@ -93,7 +93,7 @@ pub fn Party.obey(edit self, _host: Host, command: Command, now: Int) {
 
   // src/secrecy.stet needs this, to compare the same ban at two parties.
   claim if succeeds and command is :ban(name) {
-    identical(self, (old self).with_ban(visible.key(name), now))
+    identical(self, (old self).with_ban(typed_text.key(name), now))
   }
 
   match command {

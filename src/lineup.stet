@@ -1,11 +1,12 @@
 // The queue, and the playing time that each guest has had. Times are in milliseconds, and `now` is
 // a reading of the party's clock, which never goes back.
 import ./fairness { is_fair, is_within_lead, length_for, max_lead, without_guest }
-import ./guests { Name, Seat, max_guests }
+import ./guests { Seat, max_guests }
 import ./listening { heard, is_fair_change, is_waiting }
 import ./order { Times }
 import ./refusal { Refusal }
 import ./songs { Length, Song, SongId, Track }
+import ./typed_text { Name }
 import ./votes { Votes }
 
 // The quota is for each guest, so nobody can use up another's room.

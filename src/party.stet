@@ -2,14 +2,14 @@
 import addr { Addr }
 import ./addresses { NameLimit, is_counted }
 import ./fairness { is_fair }
-import ./guests { Name, PhoneId, Roster, Seat, Token, has_joined }
+import ./guests { PhoneId, Roster, Seat, Token, has_joined }
 import ./hosts { Host }
 import ./lineup { Lineup, has_no_new_votes, is_corrected, keeps_votes }
 import ./listening { is_fair_change }
 import ./refusal { Refusal }
 import ./requests { Change, Command }
 import ./songs { Length, Song, SongId, Track }
-import ./visible
+import ./typed_text { Name }
 
 part hosting, secrecy, proofs/hosting
 
@@ -47,8 +47,8 @@ pub type Party { roster: Roster, pub readonly lineup: Frozen<Lineup> }
 
   // A banned name has no song in the queue, and every song is listed under its own guest's name.
   claim every song in @lineup.songs {
-    not @roster.banned.has(visible.key(song.credits.added_by))
-      and @roster.holder(song.guest) == visible.key(song.credits.added_by)
+    not @roster.banned.has(typed_text.key(song.credits.added_by))
+      and @roster.holder(song.guest) == typed_text.key(song.credits.added_by)
   }
 
   // Nor has it a vote, since only a guest who is here has any.
@@ -152,30 +152,30 @@ pub fn Party.carry_out(
   claim if change is :join(name) {
     identical(@lineup, lineup)
       and if succeeds {
-        has_joined(roster, @roster, phone, visible.key(name), new_token)
+        has_joined(roster, @roster, phone, typed_text.key(name), new_token)
           and result == "ok {new_token}"
       }
   }
 
   claim if change is :join(name) and own_seat is none {
     every seat: Seat {
-      if roster.holder(seat) == visible.key(name) {
+      if roster.holder(seat) == typed_text.key(name) {
         succeeds
           == (roster.token_of(seat) is none
             and not lineup.songs.any(song => song.guest == seat)
-            and roster.used_names.allows(address, visible.key(name))
-            and not roster.bars(address, visible.key(name)))
+            and roster.used_names.allows(address, typed_text.key(name))
+            and not roster.bars(address, typed_text.key(name)))
       }
     }
   }
 
   // No join gets past a ban, and nobody else is told that they're banned.
   claim (fails :banned)
-    == (change is :join(name) and own_seat is none and roster.bars(address, visible.key(name)))
+    == (change is :join(name) and own_seat is none and roster.bars(address, typed_text.key(name)))
 
   // Every join counts against the address that it came from, and no other request does.
   claim if succeeds and change is :join(name) {
-    is_counted(roster.used_names, @roster.used_names, address, visible.key(name))
+    is_counted(roster.used_names, @roster.used_names, address, typed_text.key(name))
   } else {
     identical(@roster.used_names, roster.used_names)
   }

@@ -1,8 +1,9 @@
 // Parses the lines that phones send.
 import unicode
-import ./guests { Name, Token }
+import ./guests { Token }
 import ./refusal { Refusal }
-import ./songs { Label, Length, SongId, Track }
+import ./songs { Length, SongId, Track }
+import ./typed_text { Label, Name }
 
 pub type Request =
   | change(Change)

@@ -104,7 +104,7 @@ fn agree_on_ban(edit one: Party, edit other: Party, host: Host, name: Name, now:
   proved require look_alike(one, other)
   claim succeeds and result and look_alike(one, other)
 
-  ban_both(one, other, visible.key(name), now)
+  ban_both(one, other, typed_text.key(name), now)
   one.refusal_of(host, :ban(name), now) == other.refusal_of(host, :ban(name), now)
 }
 
