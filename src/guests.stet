@@ -3,7 +3,7 @@ import addr { Addr }
 import sha256
 import ./addresses { NameLimit, UsedNames, is_counted }
 import ./refusal { Refusal }
-import ./typed_text { Name }
+import ./typed_text { Name, NameKey }
 
 pub const max_guests = 200
 
@@ -21,7 +21,7 @@ pub type Token = Text
 pub type PhoneId = distinct Int
 
 // A guest who has left has no token. Their seat is kept for them until it's needed.
-data Guest { name: Name, name_key: Text, token: Token?, away_since: Int? = none }
+data Guest { name: Name, name_key: NameKey, token: Token?, away_since: Int? = none }
 
 fn Guest.has_token(self, given: Str) -> Bool {
   @token is some(token) and sha256.constant_time_eq(token, given)
@@ -31,9 +31,9 @@ pub type Roster {
   guests: List<Guest> = [],
   phones: Map<PhoneId, Seat> = Map(),
   pub readonly used_names: Frozen<UsedNames>,  // It's shared, so that only a join copies it.
-  pub readonly banned: Frozen<Set<Text>> = Frozen.of(Set()),  // the keys of the banned names
+  pub readonly banned: Frozen<Set<NameKey>> = Frozen.of(Set()),
 } where guests.size <= max_guests
-  claim every guest in @guests { guest.name_key == typed_text.key(guest.name) }
+  claim every guest in @guests { guest.name_key == NameKey(guest.name) }
 
   // No name has two seats, so a guest can't come back to a fresh one.
   claim @guests.all_distinct(guest => guest.name_key)
@@ -70,7 +70,7 @@ pub type Roster {
   }
 
 // The key of the name that has this seat, or that had it last.
-pub spec fn Roster.holder(self, seat: Seat) -> Text? { @guests.get(seat)?.name_key }
+pub spec fn Roster.holder(self, seat: Seat) -> NameKey? { @guests.get(seat)?.name_key }
 
 // This is none unless the seat's guest is here.
 pub spec fn Roster.token_of(self, seat: Seat) -> Token? { (try @guests.get(seat)).token }
@@ -79,8 +79,9 @@ pub spec fn Roster.token_of(self, seat: Seat) -> Token? { (try @guests.get(seat)
 pub spec fn Roster.away_since(self, seat: Seat) -> Int? { (try @guests.get(seat)).away_since }
 
 // Whether this name is banned, or any that this address has joined under.
-pub spec fn Roster.bars(self, address: Addr, key: Text) -> Bool {
-  @banned.has(key) or any name: Text { @used_names.has(address, name) and @banned.has(name) }
+pub spec fn Roster.bars(self, address: Addr, name_key: NameKey) -> Bool {
+  @banned.has(name_key)
+    or any used: NameKey { @used_names.has(address, used) and @banned.has(used) }
 }
 
 // Whether two rosters are the same, apart from what their tokens are.
@@ -99,9 +100,9 @@ pub proof fn tokens_decide_nothing(one: Roster, other: Roster) {
   require differ_only_in_tokens(one, other)
 
   claim one.vacated() == other.vacated()
-  claim every key: Text {
-    one.guests.find_where(guest => guest.name_key == key)
-      == other.guests.find_where(guest => guest.name_key == key)
+  claim every name_key: NameKey {
+    one.guests.find_where(guest => guest.name_key == name_key)
+      == other.guests.find_where(guest => guest.name_key == name_key)
   }
 
   filter_same(
@@ -122,7 +123,7 @@ pub spec fn has_joined(
   before: Roster,
   after: Roster,
   phone: PhoneId,
-  key: Text,
+  name_key: NameKey,
   token: Token,
 ) -> Bool {
   seat = after.seat_of(phone) else return false
@@ -130,10 +131,10 @@ pub spec fn has_joined(
     and keeps_other_phones(before, after, phone)
     and before.token_of(seat) is none
     and after.token_of(seat) == token
-    and after.holder(seat) == key
+    and after.holder(seat) == name_key
     and every other: Seat {
       other == seat
-        or (before.holder(other) != key
+        or (before.holder(other) != name_key
           and after.holder(other) == before.holder(other)
           and after.token_of(other) == before.token_of(other))
     }
@@ -149,26 +150,28 @@ pub fn Roster.seat_of(self, phone: PhoneId) -> Seat? { @phones.get(phone) }
 pub fn Roster.name_of(self, seat: Seat) -> Name { @guests[seat].name }
 
 // Returns the seat that's kept for a name, whether or not its guest is here.
-pub fn Roster.find_seat(self, key: Text) -> Seat? {
-  Seat(try @guests.find_where(guest => guest.name_key == key))
+pub fn Roster.find_seat(self, name_key: NameKey) -> Seat? {
+  Seat(try @guests.find_where(guest => guest.name_key == name_key))
 }
 
 // Returns the key of a name that has joined, even if its seat has since gone to a newcomer.
-pub fn Roster.known_key(self, name: Name) -> Text {
-  key = typed_text.key(name)
-  if not @used_names.has_anywhere(key) { fail Refusal.no_such_guest }
-  key
+pub fn Roster.known_key(self, name: Name) -> NameKey {
+  name_key = NameKey(name)
+  if not @used_names.has_anywhere(name_key) { fail Refusal.no_such_guest }
+  name_key
 }
 
-pub fn Roster.is_banned(self, key: Text) -> Bool { @banned.has(key) }
+pub fn Roster.is_banned(self, name_key: NameKey) -> Bool { @banned.has(name_key) }
 
-pub fn Roster.ban(edit self, key: Text) {
-  proved require every seat: Seat { @holder(seat) != key or @token_of(seat) is none }
+pub fn Roster.ban(edit self, name_key: NameKey) {
+  proved require every seat: Seat { @holder(seat) != name_key or @token_of(seat) is none }
 
-  @banned.edit_value(keys => _ = keys.add(key))
+  @banned.edit_value(banned => _ = banned.add(name_key))
 }
 
-pub fn Roster.unban(edit self, key: Text) { @banned.edit_value(keys => _ = keys.swap_remove(key)) }
+pub fn Roster.unban(edit self, name_key: NameKey) {
+  @banned.edit_value(banned => _ = banned.swap_remove(name_key))
+}
 
 // The seats of the guests who have left.
 pub fn Roster.vacated(self) -> List<Seat> {
@@ -192,13 +195,14 @@ pub fn Roster.join(
   token: Token,
   free: [Seat] = [],
 ) {
-  spec key = typed_text.key(name)
-  claim if succeeds { has_joined(old self, self, phone, key, token) }
+  spec name_key = NameKey(name)
+  claim if succeeds { has_joined(old self, self, phone, name_key, token) }
   claim if succeeds and @seat_of(phone) is some(seat) { @name_of(seat) == name }
-  claim if succeeds { is_counted(old @used_names, @used_names, address, key) }
+  claim if succeeds { is_counted(old @used_names, @used_names, address, name_key) }
 
   // Only being a guest already comes before a ban, as a reason to refuse.
-  claim (fails :banned) == ((old self).seat_of(phone) is none and (old self).bars(address, key))
+  claim (fails :banned)
+    == ((old self).seat_of(phone) is none and (old self).bars(address, name_key))
 
   // Another name's seat is only taken when every seat has been used.
   claim every seat: Seat {
@@ -209,17 +213,17 @@ pub fn Roster.join(
 
   // A guest who has left can come back to their seat if it's free, and their address allows it.
   claim every seat: Seat {
-    if (old self).holder(seat) == key and (old self).seat_of(phone) is none {
+    if (old self).holder(seat) == name_key and (old self).seat_of(phone) is none {
       succeeds
         == ((old self).token_of(seat) is none
           and free.has(seat)
-          and (old @used_names).allows(address, key)
-          and not (old self).bars(address, key))
+          and (old @used_names).allows(address, name_key)
+          and not (old self).bars(address, name_key))
     }
   }
 
   if @phones.has(phone) { fail Refusal.already_joined }
-  guest = Guest { name, name_key: typed_text.key(name), token }
+  guest = Guest { name, name_key: NameKey(name), token }
   if @is_banned(guest.name_key) or @used_names.has_any(address, @banned) { fail Refusal.banned }
 
   // Someone who comes back gets their old seat, and with it the time that they've had.

@@ -4,7 +4,7 @@ part of party
 spec fn takes_song(command: Command, song: Song) -> Bool {
   match command {
     :remove(id) => song.id == id
-    :ban(name) => typed_text.key(song.credits.added_by) == typed_text.key(name)
+    :ban(name) => NameKey(song.credits.added_by) == NameKey(name)
     :pause | :play | :unban(_) => false
   }
 }
@@ -71,7 +71,7 @@ pub fn Party.obey(edit self, _host: Host, command: Command, now: Int) {
 
   // Only a guest who is banned loses their seat or their votes, and nobody gets any back.
   claim every guest: Seat {
-    (command is :ban(name) and roster.holder(guest) == typed_text.key(name))
+    (command is :ban(name) and roster.holder(guest) == NameKey(name))
       or (stays(roster, @roster, guest) and keeps_votes(lineup, @lineup, guest))
   }
 
@@ -79,21 +79,21 @@ pub fn Party.obey(edit self, _host: Host, command: Command, now: Int) {
 
   // Any name that has joined can be banned, and it stays so until it's unbanned.
   claim if command is :ban(name) | :unban(name) {
-    succeeds == any address: Addr { roster.used_names.has(address, typed_text.key(name)) }
+    succeeds == any address: Addr { roster.used_names.has(address, NameKey(name)) }
   }
 
-  claim every key: Text {
-    @roster.banned.has(key)
-      == if succeeds and command is :ban(name) | :unban(name) and typed_text.key(name) == key {
+  claim every name_key: NameKey {
+    @roster.banned.has(name_key)
+      == if succeeds and command is :ban(name) | :unban(name) and NameKey(name) == name_key {
         command is :ban(_)
       } else {
-        roster.banned.has(key)
+        roster.banned.has(name_key)
       }
   }
 
   // src/secrecy.stet needs this, to compare the same ban at two parties.
   claim if succeeds and command is :ban(name) {
-    identical(self, (old self).with_ban(typed_text.key(name), now))
+    identical(self, (old self).with_ban(NameKey(name), now))
   }
 
   match command {
@@ -106,16 +106,16 @@ pub fn Party.obey(edit self, _host: Host, command: Command, now: Int) {
 }
 
 // A name whose seat has gone to a newcomer has nothing left to lose.
-fn Party.ban(edit self, key: Text, now: Int) {
+fn Party.ban(edit self, name_key: NameKey, now: Int) {
   claim succeeds
 
-  if @roster.is_banned(key) { return }
-  if @roster.find_seat(key) is some(guest) {
+  if @roster.is_banned(name_key) { return }
+  if @roster.find_seat(name_key) is some(guest) {
     @roster.leave(guest)
     @lineup.edit_value(lineup => expel(edit lineup, guest, now))
   }
 
-  @roster.ban(key)
+  @roster.ban(name_key)
 }
 
 // Withdraws a song on its guest's behalf.

@@ -9,7 +9,7 @@ import ./listening { is_fair_change }
 import ./refusal { Refusal }
 import ./requests { Change, Command }
 import ./songs { Length, Song, SongId, Track }
-import ./typed_text { Name }
+import ./typed_text { Name, NameKey }
 
 part hosting, secrecy, proofs/hosting
 
@@ -47,8 +47,8 @@ pub type Party { roster: Roster, pub readonly lineup: Frozen<Lineup> }
 
   // A banned name has no song in the queue, and every song is listed under its own guest's name.
   claim every song in @lineup.songs {
-    not @roster.banned.has(typed_text.key(song.credits.added_by))
-      and @roster.holder(song.guest) == typed_text.key(song.credits.added_by)
+    not @roster.banned.has(NameKey(song.credits.added_by))
+      and @roster.holder(song.guest) == NameKey(song.credits.added_by)
   }
 
   // Nor has it a vote, since only a guest who is here has any.
@@ -152,30 +152,29 @@ pub fn Party.carry_out(
   claim if change is :join(name) {
     identical(@lineup, lineup)
       and if succeeds {
-        has_joined(roster, @roster, phone, typed_text.key(name), new_token)
-          and result == "ok {new_token}"
+        has_joined(roster, @roster, phone, NameKey(name), new_token) and result == "ok {new_token}"
       }
   }
 
   claim if change is :join(name) and own_seat is none {
     every seat: Seat {
-      if roster.holder(seat) == typed_text.key(name) {
+      if roster.holder(seat) == NameKey(name) {
         succeeds
           == (roster.token_of(seat) is none
             and not lineup.songs.any(song => song.guest == seat)
-            and roster.used_names.allows(address, typed_text.key(name))
-            and not roster.bars(address, typed_text.key(name)))
+            and roster.used_names.allows(address, NameKey(name))
+            and not roster.bars(address, NameKey(name)))
       }
     }
   }
 
   // No join gets past a ban, and nobody else is told that they're banned.
   claim (fails :banned)
-    == (change is :join(name) and own_seat is none and roster.bars(address, typed_text.key(name)))
+    == (change is :join(name) and own_seat is none and roster.bars(address, NameKey(name)))
 
   // Every join counts against the address that it came from, and no other request does.
   claim if succeeds and change is :join(name) {
-    is_counted(roster.used_names, @roster.used_names, address, typed_text.key(name))
+    is_counted(roster.used_names, @roster.used_names, address, NameKey(name))
   } else {
     identical(@roster.used_names, roster.used_names)
   }

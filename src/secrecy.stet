@@ -104,22 +104,22 @@ fn agree_on_ban(edit one: Party, edit other: Party, host: Host, name: Name, now:
   proved require look_alike(one, other)
   claim succeeds and result and look_alike(one, other)
 
-  ban_both(one, other, typed_text.key(name), now)
+  ban_both(one, other, NameKey(name), now)
   one.refusal_of(host, :ban(name), now) == other.refusal_of(host, :ban(name), now)
 }
 
 // The body only leads the prover through a ban, a part at a time.
-fn ban_both(one: Party, other: Party, key: Text, now: Int) {
+fn ban_both(one: Party, other: Party, name_key: NameKey, now: Int) {
   proved require look_alike(one, other)
-  claim succeeds and look_alike(one.with_ban(key, now), other.with_ban(key, now))
+  claim succeeds and look_alike(one.with_ban(name_key, now), other.with_ban(name_key, now))
 
   proof guests.tokens_decide_nothing(one.roster, other.roster)
-  prove one.roster.find_seat(key) == other.roster.find_seat(key)
-  first = one.with_ban(key, now)
-  second = other.with_ban(key, now)
+  prove one.roster.find_seat(name_key) == other.roster.find_seat(name_key)
+  first = one.with_ban(name_key, now)
+  second = other.with_ban(name_key, now)
   prove identical(first.lineup, second.lineup)
   prove identical(first.roster.banned, second.roster.banned)
-  if one.roster.find_seat(key) is some(seat) {
+  if one.roster.find_seat(name_key) is some(seat) {
     var left = copy one.roster, other_left = copy other.roster
     left.leave(seat)
     other_left.leave(seat)
@@ -129,9 +129,9 @@ fn ban_both(one: Party, other: Party, key: Text, now: Int) {
   prove guests.differ_only_in_tokens(first.roster, second.roster)
 }
 
-fn Party.with_ban(self, key: Text, now: Int) -> Party {
+fn Party.with_ban(self, name_key: NameKey, now: Int) -> Party {
   var party = copy self
-  party.ban(key, now)
+  party.ban(name_key, now)
   party
 }
 

@@ -26,9 +26,14 @@ fn is_blank(text: Str) -> Bool {
   text.chars.all(c => c.is_space() or unicode.is_default_ignorable(c))
 }
 
-// Texts have the same key whatever their capitals and their invisible characters. Turkish pairs i
-// with İ and ı with I, so all four are one letter. In a key, each accent follows its letter.
-pub fn key(text: Str) -> Text {
+// Two names count as the same one just if they have the same key.
+pub type NameKey { folded: Text }
+
+pub fn NameKey.new(name: Str) -> NameKey { NameKey { folded: fold(name) } }
+
+// Takes out capitals and invisible characters, and puts each accent after its letter. Turkish pairs
+// i with İ and ı with I, so all four are one letter.
+fn fold(text: Str) -> Text {
   var kept = "", is_on_i = false
   for c in unicode.nfd(unicode.name_key(without_invisible(text))).chars {
     if not is_accent(c) { is_on_i = c is 'i' | 'ı' }
@@ -56,10 +61,10 @@ fn is_accent(c: Char) -> Bool {
 }
 
 // Guests type the same artist with different capitals, spaces, apostrophes and accents. This starts
-// from `key`, so texts that match as names match as artists too.
+// from `fold`, so texts that match as names match as artists too.
 pub fn artist_key(artist: Str) -> u64 {
   var plain = ""
-  for c in key(artist).chars {
+  for c in fold(artist).chars {
     match c {
       '\u{2018}' | '\u{2019}' => plain.push('\'')
       '\u{300}'..='\u{36f}' => {}

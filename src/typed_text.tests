@@ -126,7 +126,7 @@ test "two texts match just if they have the same letters, however those are type
     })
 
     (typed, retyped) = (spell(edit rng, one), spell(edit rng, other))
-    expect (key(typed) == key(retyped)) == (one == other)
+    expect (NameKey(typed) == NameKey(retyped)) == (one == other)
     expect (artist_key(typed) == artist_key(retyped))
       == (one.map(letter => letter.0) == other.map(letter => letter.0))
   }
@@ -141,7 +141,7 @@ test "each accent counts for nothing anywhere in an artist, and still counts in 
       expect artist_key(typed) == artist_key("a b")
     }
 
-    expect (key("a{accent}") == key("a")) == unicode.is_default_ignorable(accent)
+    expect (NameKey("a{accent}") == NameKey("a")) == unicode.is_default_ignorable(accent)
   }
 }
 
@@ -150,7 +150,7 @@ test "every letter matches its capital and its small form" {
     c = Char.of(u32(code)) else continue
     for retyped in [unicode.upper("{c}"), unicode.lower("{c}")] {
       if retyped == "{c}" { continue }
-      expect key("{c}") == key(retyped)
+      expect NameKey("{c}") == NameKey(retyped)
       expect artist_key("{c}") == artist_key(retyped)
     }
   }
@@ -165,7 +165,7 @@ test "texts that match by Unicode's own rules always match" {
     if c.is_unsafe_to_print() or unicode.is_default_ignorable(c) { continue }
     for retyped in [unicode.name_key(typed), unicode.nfd(typed), unicode.nfc(typed)] {
       if retyped == typed { continue }
-      expect key(typed) == key(retyped)
+      expect NameKey(typed) == NameKey(retyped)
       expect artist_key(typed) == artist_key(retyped)
     }
   }
