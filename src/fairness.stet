@@ -8,7 +8,7 @@ pub spec fn without_guest(songs: [Song], guest: Seat) -> [Song] {
 }
 
 pub spec fn length_for(songs: [Song], guest: Seat) -> Int {
-  songs.sum(song => if song.guest == guest { song.length } else { 0 })
+  songs.sum(song => if song.guest == guest { song.playing_time } else { 0 })
 }
 
 // The time that a guest will have had once these songs have played.

@@ -193,7 +193,7 @@ pub fn Roster.join(
   address: Addr,
   name: Name,
   token: Token,
-  free: [Seat] = [],
+  free: [Seat],
 ) {
   spec name_key = NameKey(name)
   claim if succeeds { has_joined(old self, self, phone, name_key, token) }

@@ -21,7 +21,7 @@ spec fn treats_songs_fairly(before: Lineup, after: Lineup, now: Int) -> Bool {
 spec fn charges_what_was_heard(before: Lineup, after: Lineup, now: Int) -> Bool {
   every guest: Seat {
     if before.songs.first() is some(song) and song.guest == guest and after.songs.first() != song {
-      after.times[guest] == before.times[guest] + min(before.position(now), song.length)
+      after.times[guest] == before.times[guest] + min(before.position(now), song.playing_time)
     } else {
       after.times[guest] == before.times[guest]
     }
@@ -98,7 +98,7 @@ pub fn Party.obey(edit self, _host: Host, command: Command, now: Int) {
 
   match command {
     :pause => @lineup.edit_value(lineup => lineup.pause(now))
-    :play => @lineup.edit_value(lineup => lineup.unpause(now))
+    :play => @lineup.edit_value(lineup => lineup.play(now))
     :remove(id) => @lineup.edit_value(lineup => remove(edit lineup, id, now))
     :ban(name) => @ban(@roster.known_key(name), now)
     :unban(name) => @roster.unban(@roster.known_key(name))

@@ -69,8 +69,8 @@ pub type Lineup {
   claim every method { not @songs.is_empty() or @level == old @level }
 
   // The song that's playing plays on. `withdraw` and `advance` each say when they end it, and
-  // `unpause` how far it moves the start.
-  claim every pub method except [withdraw, advance, unpause, correct] { plays_on(old self, self) }
+  // `play` how far it moves the start.
+  claim every pub method except [withdraw, advance, play, correct] { plays_on(old self, self) }
 
   // The song announced as next stays next, or begins to play, unless it's withdrawn.
   claim every method except [withdraw, correct, replan] { keeps_next(old @songs, @songs) }
@@ -99,8 +99,8 @@ spec fn has_own_ids(songs: [Song], last_id: SongId) -> Bool {
 spec fn plays_as_listed(songs: [Song]) -> Bool {
   opaque
   every song in songs {
-    song.length == song.listed_length
-      or (song.length > song.listed_length and song == songs.first())
+    song.playing_time == song.listed_length
+      or (song.playing_time > song.listed_length and song == songs.first())
   }
 }
 
@@ -165,7 +165,8 @@ pub spec fn is_corrected(
   song = before.songs[at]
   if song.listed_length == length { return identical(after, before) }
   plays_for = if at == 0 { max(length, before.played(now)) } else { length }
-  songs = before.songs.with_item_at(at, Song { ..song, length: plays_for, listed_length: length })
+  songs =
+    before.songs.with_item_at(at, Song { ..song, playing_time: plays_for, listed_length: length })
   is_permutation(after.songs, songs) and after.songs.first_items(2) == songs.first_items(2)
 }
 
@@ -176,12 +177,12 @@ pub spec fn Lineup.position(self, now: Int) -> Int { (@paused_at else now) - @st
 
 // What the first song would cost its guest if it ended now.
 pub spec fn Lineup.played(self, now: Int) -> Int {
-  min(@position(now), @songs.first()?.length else 0)
+  min(@position(now), @songs.first()?.playing_time else 0)
 }
 
 // No song reaches its end during a pause.
 pub spec fn Lineup.is_over(self, first: Song, now: Int) -> Bool {
-  @paused_at is none and now >= @started_at + first.length
+  @paused_at is none and now >= @started_at + first.playing_time
 }
 
 // For the songs, time stands still during a pause.
@@ -190,7 +191,7 @@ fn Lineup.music_time(self, now: Int) -> Int { @paused_at else now }
 // When the song that's playing will end.
 pub fn Lineup.ends_at(self) -> Int? {
   if @paused_at is not none { return none }
-  @started_at + (try @songs.first()).length
+  @started_at + (try @songs.first()).playing_time
 }
 
 pub fn Lineup.pause(edit self, now: Int) {
@@ -198,7 +199,7 @@ pub fn Lineup.pause(edit self, now: Int) {
 }
 
 // The first song goes on from where it stopped.
-pub fn Lineup.unpause(edit self, now: Int) {
+pub fn Lineup.play(edit self, now: Int) {
   if @paused_at.take() is some(since) { @started_at += now - since }
 }
 
@@ -256,7 +257,8 @@ pub fn Lineup.add(edit self, guest: Seat, name: Name, track: Track, now: Int) ->
 fn Lineup.time_on_adding(self, guest: Seat) -> Int {
   match @songs.find_last_where(song => song.guest == guest) {
     none => max(@times[guest], @level)
-    some(0) => max(@times[guest], @level - @songs[0].length)  // They've yet to be charged for it.
+    // They've yet to be charged for it.
+    some(0) => max(@times[guest], @level - @songs[0].playing_time)
     some(_) => @times[guest]
   }
 }
@@ -348,8 +350,8 @@ pub fn Lineup.correct(edit self, guest: Seat, id: SongId, length: Length, now: I
   if song.guest != guest { fail Refusal.not_yours }
   if song.listed_length == length { return }
 
-  played = if at == 0 { min(@music_time(now) - @started_at, song.length) } else { 0 }
-  corrected = Song { ..song, length: max(length, played), listed_length: length }
+  played = if at == 0 { min(@music_time(now) - @started_at, song.playing_time) } else { 0 }
+  corrected = Song { ..song, playing_time: max(length, played), listed_length: length }
   @replan(@songs[..at] + [corrected] + @songs[at + 1..], announced, @times)
   proof listening.announced_are_within_lead(self)
 }
@@ -431,7 +433,7 @@ pub fn Lineup.free_seats(self, vacated: [Seat]) -> List<Seat> {
 pub fn Lineup.advance(edit self, now: Int) {
   claim if old @songs.first() is some(song) and (old self).is_over(song, now) {
     is_permutation(@songs, (old @songs)[1..])
-      and @times[song.guest] == old @times[song.guest] + song.length
+      and @times[song.guest] == old @times[song.guest] + song.playing_time
       and is_fair(@songs, 1, @times)
       and @started_at == now
   } else {
@@ -455,7 +457,7 @@ fn Lineup.end_current_song(edit self, now: Int) {
 
   song = @songs[0]
   var times = copy @times
-  times[song.guest] += min(now - @started_at, song.length)
+  times[song.guest] += min(now - @started_at, song.playing_time)
   @votes.forget_song(song.id)
   @started_at = now
   @replan(copy @songs[1..], 1, times)

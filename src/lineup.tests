@@ -11,7 +11,7 @@ fn Lineup.add_songs(edit self, guest: Seat, count: Int, length: Duration = 3m) {
   }
 }
 
-fn Lineup.play(edit self, count: Int) {
+fn Lineup.finish_songs(edit self, count: Int) {
   for _ in 0..count { @advance(@ends_at() else panic("nothing is playing")) }
 }
 
@@ -49,7 +49,7 @@ test "a latecomer goes first, and then shares" {
   var lineup = Lineup()
   lineup.add_songs(ann, 23)
   lineup.add_songs(bob, 23)
-  lineup.play(40)
+  lineup.finish_songs(40)
   lineup.add_songs(cat, 3)
   expect lineup.turns() == [ann, bob, cat, ann, bob, cat, ann, bob, cat]
 }
@@ -58,7 +58,7 @@ test "a latecomer doesn't wait while someone else catches up" {
   var lineup = Lineup()
   lineup.add_songs(ann, 2, 20m)
   lineup.add_songs(bob, 4)
-  lineup.play(1)
+  lineup.finish_songs(1)
   lineup.add_songs(cat, 2)
   expect lineup.turns() == [ann, bob, cat, bob, cat, bob, bob]
 }
@@ -66,7 +66,7 @@ test "a latecomer doesn't wait while someone else catches up" {
 test "a silence doesn't let a latecomer save up time" {
   var lineup = Lineup()
   lineup.add_songs(ann, 20)
-  lineup.play(20)
+  lineup.finish_songs(20)
   lineup.add_songs(bob, 4)
   lineup.add_songs(ann, 2)
   expect lineup.turns() == [bob, bob, ann, ann, bob, bob]
@@ -76,7 +76,7 @@ test "the two announced songs can put a guest forty minutes ahead, and no more" 
   var lineup = Lineup()
   lineup.add_songs(ann, 50, 20m)
   lineup.add_songs(bob, 50, 1m)
-  lineup.play(2)
+  lineup.finish_songs(2)
   expect lineup.times[ann] - lineup.times[bob] == 40 * minute
   expect lineup.turns()[..40].all(guest => guest == bob)
 }
@@ -87,7 +87,7 @@ test "a guest who adds each song only as their last one plays saves up no time f
   lineup.add_songs(ann, 10, 20m)
   for _ in 0..6 {
     lineup.add_songs(bob, 1, 1m)
-    lineup.play(2)
+    lineup.finish_songs(2)
   }
 
   // Ann has been heard for 120 minutes and Bob for 6, and yet she has every other turn.
@@ -101,7 +101,7 @@ fn bob_playing_with_none_waiting() -> Lineup {
   var lineup = Lineup()
   lineup.add_songs(ann, 5, 10s)
   lineup.add_songs(bob, 1, 2s)
-  lineup.play(2)
+  lineup.finish_songs(2)
   expect lineup.ids() == [6, 3, 4, 5]
   lineup
 }
@@ -110,7 +110,7 @@ test "a latecomer starts level with the guest whose song is next" {
   var lineup = bob_playing_with_none_waiting()
   lineup.add_songs(bob, 1, 2s)
   expect lineup.times[bob] == 18_000
-  lineup.play(1)
+  lineup.finish_songs(1)
   lineup.add_songs(cat, 4, 10s)
   expect lineup.times[bob] == 20_000 and lineup.times[cat] == 20_000
   expect lineup.ids() == [3, 7, 8, 4, 9, 5, 10, 11]
@@ -132,7 +132,7 @@ test "the level leaves out a song that hasn't ended" {
 test "an empty queue keeps the last level" {
   var lineup = Lineup()
   lineup.add_songs(ann, 3, 2s)
-  lineup.play(3)
+  lineup.finish_songs(3)
   expect lineup.level == 4_000
   lineup.add_songs(bob, 4, 2s)
   lineup.add_songs(ann, 1, 2s)
@@ -143,7 +143,7 @@ test "nobody is lowered when the level falls below their time" {
   var lineup = Lineup()
   lineup.add_songs(ann, 2, 20m)
   lineup.add_songs(bob, 1, 5m)
-  lineup.play(2)
+  lineup.finish_songs(2)
   expect lineup.level == 0
   lineup.add_songs(ann, 1)
   expect lineup.times[ann] == 40 * minute
@@ -160,7 +160,7 @@ test "a guest who fills their quota takes no room from another" {
   lineup.add_songs(ann, max_songs_per_guest)
   expect lineup.add_songs(ann, 1) fails :too_many_songs
   lineup.add_songs(bob, max_songs_per_guest)
-  lineup.play(1)
+  lineup.finish_songs(1)
   lineup.add_songs(ann, 1)
 }
 
@@ -200,7 +200,7 @@ test "a song's votes go when it has played" {
   lineup.add_songs(ann, 1)
   lineup.vote(bob, 1, true)
   expect lineup.votes.count(1) == 1
-  lineup.play(1)
+  lineup.finish_songs(1)
   expect lineup.votes.count(1) == 0
 }
 
@@ -240,10 +240,10 @@ test "a song that's paused twice is heard for just its length" {
   lineup.pause(minute)
   lineup.pause(5 * minute)
   lineup.advance(10 * minute)
-  lineup.unpause(10 * minute)
-  lineup.unpause(11 * minute)
+  lineup.play(10 * minute)
+  lineup.play(11 * minute)
   lineup.pause(11 * minute)
-  lineup.unpause(20 * minute)
+  lineup.play(20 * minute)
   expect lineup.ids() == [1, 2] and lineup.ends_at() == 21 * minute
 
   lineup.advance(21 * minute)
@@ -257,7 +257,7 @@ test "a song whose length was up as the pause began waits too, and costs only it
   lineup.advance(9 * minute)
   expect lineup.ids() == [1, 2]
 
-  lineup.unpause(10 * minute)
+  lineup.play(10 * minute)
   lineup.advance(10 * minute)
   expect lineup.start_times() == [10 * minute] and lineup.times[ann] == 3 * minute
 }
@@ -276,7 +276,7 @@ test "a playing song that's corrected goes on to its new end, and costs its new 
   lineup.correct(ann, 1, length, minute)
   expect lineup.start_times() == [0, length] and lineup.ends_at() == length
 
-  lineup.play(1)
+  lineup.finish_songs(1)
   expect lineup.times[ann] == length
 }
 
@@ -304,7 +304,7 @@ test "during a pause, such a song waits, and wins its guest no turn" {
   lineup.vote(bob, 3, true)
   expect lineup.ids() == [1, 4, 5, 3] and lineup.start_times()[..2] == [0, 1_000]
 
-  lineup.unpause(30 * minute)
+  lineup.play(30 * minute)
   lineup.advance(30 * minute)
   expect lineup.ids() == [4, 5, 3] and lineup.times[ann] == 19 * minute
 }
@@ -315,7 +315,7 @@ test "a slip that's put right during a pause loses none of the song" {
   lineup.pause(2 * minute)
   lineup.correct(ann, 1, 1_000, 5 * minute)
   lineup.correct(ann, 1, 4 * minute, 6 * minute)
-  lineup.unpause(10 * minute)
+  lineup.play(10 * minute)
   expect lineup.ends_at() == 12 * minute
 }
 
@@ -324,7 +324,7 @@ test "lengthening the announced songs puts a guest forty minutes ahead, and no m
   lineup.add_songs(ann, 5, 1s)
   lineup.add_songs(bob, 50, 1m)
   for id in 1..=5 { lineup.correct(ann, id, 20 * minute, 0) }
-  lineup.play(2)
+  lineup.finish_songs(2)
   expect lineup.times[ann] - lineup.times[bob] == 40 * minute
   expect lineup.turns()[..40].all(guest => guest == bob)
 }

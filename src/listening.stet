@@ -8,7 +8,7 @@ import ./lineup { Lineup }
 pub spec fn heard(before: Lineup, after: Lineup, guest: Seat) -> Int {
   song = before.songs.first() else return 0
   if song.guest != guest or after.songs.first() == song { return 0 }
-  min(after.started_at - before.started_at, song.length)
+  min(after.started_at - before.started_at, song.playing_time)
 }
 
 // The same, over a stretch of a party. `history` has the lineup at its start, and after each

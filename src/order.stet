@@ -26,7 +26,7 @@ fn Draft.new(announced: [Song], times: Times) -> Draft {
 }
 
 fn Draft.push(edit self, song: Song) {
-  @times[song.guest] += song.length
+  @times[song.guest] += song.playing_time
   @songs.push(song)
 }
 

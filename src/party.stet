@@ -7,7 +7,7 @@ import ./hosts { Host }
 import ./lineup { Lineup, has_no_new_votes, is_corrected, keeps_votes }
 import ./listening { is_fair_change }
 import ./refusal { Refusal }
-import ./requests { Change, Command }
+import ./requests { GuestRequest, Command }
 import ./songs { Length, Song, SongId, Track }
 import ./typed_text { Name, NameKey }
 
@@ -121,7 +121,7 @@ pub fn Party.carry_out(
   edit self,
   phone: PhoneId,
   address: Addr,
-  change: Change,
+  request: GuestRequest,
   new_token: Token,
   now: Int,
 ) -> Text {
@@ -138,25 +138,25 @@ pub fn Party.carry_out(
   // announced. Only a correction changes a song, and only the one that it names.
   claim every at, song in lineup.songs {
     @lineup.songs.has(song)
-      or change == :withdraw(song.id)
-      or (change is :leave and at >= 2)
-      or (change is :correct(id, _) and id == song.id)
+      or request == :withdraw(song.id)
+      or (request is :leave and at >= 2)
+      or (request is :correct(id, _) and id == song.id)
   }
 
   // Only an `add` makes the queue longer, and by just one song.
-  claim @lineup.songs.size <= lineup.songs.size + if change is :add(_) { 1 } else { 0 }
+  claim @lineup.songs.size <= lineup.songs.size + if request is :add(_) { 1 } else { 0 }
 
   claim starts_on_time(lineup, @lineup, now)
 
   // Whoever joins gets the seat that their name has had, if it's been kept, and its time.
-  claim if change is :join(name) {
+  claim if request is :join(name) {
     identical(@lineup, lineup)
       and if succeeds {
         has_joined(roster, @roster, phone, NameKey(name), new_token) and result == "ok {new_token}"
       }
   }
 
-  claim if change is :join(name) and own_seat is none {
+  claim if request is :join(name) and own_seat is none {
     every seat: Seat {
       if roster.holder(seat) == NameKey(name) {
         succeeds
@@ -170,17 +170,17 @@ pub fn Party.carry_out(
 
   // No join gets past a ban, and nobody else is told that they're banned.
   claim (fails :banned)
-    == (change is :join(name) and own_seat is none and roster.bars(address, NameKey(name)))
+    == (request is :join(name) and own_seat is none and roster.bars(address, NameKey(name)))
 
   // Every join counts against the address that it came from, and no other request does.
-  claim if succeeds and change is :join(name) {
+  claim if succeeds and request is :join(name) {
     is_counted(roster.used_names, @roster.used_names, address, NameKey(name))
   } else {
     identical(@roster.used_names, roster.used_names)
   }
 
   // The only other way to speak for a guest is to give their token.
-  claim if change is :resume(token) {
+  claim if request is :resume(token) {
     identical(@lineup, lineup)
       and succeeds == (own_seat is none and any seat: Seat { roster.token_of(seat) == token })
       and if succeeds {
@@ -193,11 +193,11 @@ pub fn Party.carry_out(
   claim every it: PhoneId {
     @roster.seat_of(it) is none
       or @roster.seat_of(it) == roster.seat_of(it)
-      or (it == phone and change is :join(_) | :resume(_))
+      or (it == phone and request is :join(_) | :resume(_))
   }
 
   // The other requests are accepted from a guest whenever they should be, and act in their name.
-  claim if change is :add(track) {
+  claim if request is :add(track) {
     succeeds == (own_seat is some(seat) and lineup.songs.count(song => song.guest == seat) < 50)
       and if succeeds and own_seat is some(seat) {
         any song in @lineup.songs {
@@ -208,14 +208,14 @@ pub fn Party.carry_out(
       }
   }
 
-  claim if change is :withdraw(id) {
+  claim if request is :withdraw(id) {
     succeeds == (old self).owns(phone, id)
       and if succeeds {
         not @lineup.songs.any(song => song.id == id) and result == "ok"
       }
   }
 
-  claim if change is :correct(id, length) {
+  claim if request is :correct(id, length) {
     succeeds == (old self).owns(phone, id)
       and identical(@lineup.votes, lineup.votes)
       and @lineup.times == lineup.times
@@ -224,14 +224,14 @@ pub fn Party.carry_out(
       }
   }
 
-  claim if change is :vote(id, is_for) {
+  claim if request is :vote(id, is_for) {
     succeeds == (own_seat is not none and lineup.songs.any(song => song.id == id))
       and if succeeds and own_seat is some(seat) {
         @lineup.votes.has(id, seat) == is_for and result == "ok"
       }
   }
 
-  claim if change is :leave {
+  claim if request is :leave {
     succeeds == (own_seat is not none)
       and if succeeds and own_seat is some(seat) {
         @roster.token_of(seat) is none
@@ -242,7 +242,7 @@ pub fn Party.carry_out(
       }
   }
 
-  match change {
+  match request {
     :join(name) => {
       @join(phone, address, name, new_token)
       return "ok {new_token}"

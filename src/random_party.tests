@@ -23,12 +23,12 @@ type Run {
 }
 
 fn Run.send(edit self, phone: Int, address: Int, ask: Ask) {
-  :change(change) = requests.parse(ask.line()) else panic("every line here asks for a change")
+  :guest(request) = requests.parse(ask.line()) else panic("every line here is a guest's request")
   new_token = if ask is :join(_, token) { token } else { "unused" }
   reply = @party.carry_out(
     PhoneId(phone),
     :v4(u32(address)),
-    change,
+    request,
     new_token,
     @now,
   ) catch Refusal(refusal) {

@@ -6,7 +6,7 @@ import ./songs { Length, SongId, Track }
 import ./typed_text { Label, Name }
 
 pub type Request =
-  | change(Change)
+  | guest(GuestRequest)
   | host(key: Text)
   | command(Command)
   | watch
@@ -14,7 +14,8 @@ pub type Request =
   | time
   | nothing
 
-pub type Change =
+// What a guest, or a phone that would be one, may ask for.
+pub type GuestRequest =
   | join(Name)
   | resume(Token)
   | leave
@@ -32,14 +33,14 @@ pub fn parse(line: [u8]) -> Request {
   (command, rest) = text.trim().cut(' ')
   arguments = (rest else "").trim()
   match command {
-    "join" => :change(:join(parse_name(arguments)))
-    "resume" => :change(:resume(arguments))
-    "leave" => without_arguments(:change(:leave), arguments)
-    "add" => :change(:add(parse_track(arguments)))
-    "withdraw" => :change(:withdraw(parse_id(arguments)))
-    "length" => :change(parse_correction(arguments))
-    "vote" => :change(:vote(parse_id(arguments), true))
-    "unvote" => :change(:vote(parse_id(arguments), false))
+    "join" => :guest(:join(parse_name(arguments)))
+    "resume" => :guest(:resume(arguments))
+    "leave" => without_arguments(:guest(:leave), arguments)
+    "add" => :guest(:add(parse_track(arguments)))
+    "withdraw" => :guest(:withdraw(parse_id(arguments)))
+    "length" => :guest(parse_correction(arguments))
+    "vote" => :guest(:vote(parse_id(arguments), true))
+    "unvote" => :guest(:vote(parse_id(arguments), false))
     "host" => :host(arguments)
     "pause" => without_arguments(:command(:pause), arguments)
     "play" => without_arguments(:command(:play), arguments)
@@ -74,7 +75,7 @@ fn parse_track(text: Str) -> Track {
 }
 
 // Reads `ID SECONDS`.
-fn parse_correction(text: Str) -> Change {
+fn parse_correction(text: Str) -> GuestRequest {
   (id, rest) = text.cut(' ')
   seconds = (rest else fail Refusal.bad_arguments).trim()
   :correct(parse_id(id), parse_length(seconds) else fail Refusal.bad_length)

@@ -1,4 +1,4 @@
-expect parse(" join  Zoë ") == :change(:join("Zoë"))
+expect parse(" join  Zoë ") == :guest(:join("Zoë"))
 expect parse("dance") fails :unknown_command
 expect parse([0xff]) fails :unknown_command
 
@@ -12,18 +12,18 @@ test "a name or a title that shows as nothing is blank" {
   expect parse("add 215 ABBA | \u{ad}") fails :bad_title
 }
 
-expect parse("unvote 7") == :change(:vote(7, false))
+expect parse("unvote 7") == :guest(:vote(7, false))
 expect parse("vote") fails :bad_arguments
 expect parse("list all") fails :bad_arguments
 expect parse(each("pause 5", "play 1", "remove", "remove x")) fails :bad_arguments
 
 expect parse("add 215 Sigur Rós|  Hoppípolla | live ")
-  == :change(:add(Track { artist: "Sigur Rós", title: "Hoppípolla | live", length: 215_000 }))
+  == :guest(:add(Track { artist: "Sigur Rós", title: "Hoppípolla | live", length: 215_000 }))
 
 expect parse("add 215 Waterloo") fails :bad_arguments
 expect parse("add 215 | Waterloo") fails :bad_artist
-expect parse("add 1 a | b") is :change(:add(Track { length: 1_000, .. }))
-expect parse("add 1200 a | b") is :change(:add(Track { length: 1_200_000, .. }))
+expect parse("add 1 a | b") is :guest(:add(Track { length: 1_000, .. }))
+expect parse("add 1200 a | b") is :guest(:add(Track { length: 1_200_000, .. }))
 
 test "a length is from a second to twenty minutes" {
   seconds = each("0", "-5", "1201", "3:35", "9223372036854775807", "99999999999999999999")
@@ -31,8 +31,8 @@ test "a length is from a second to twenty minutes" {
   expect parse("length 7 {seconds}") fails :bad_length
 }
 
-expect parse("length 7 1") == :change(:correct(7, 1_000))
-expect parse(" length  7  1200 ") == :change(:correct(7, 1_200_000))
+expect parse("length 7 1") == :guest(:correct(7, 1_000))
+expect parse(" length  7  1200 ") == :guest(:correct(7, 1_200_000))
 expect parse(each("length 7 ", "length x 0")) fails :bad_arguments
 
 test "a title is safe to show" {

@@ -7,11 +7,11 @@ fn Party.outcome(
   edit self,
   phone: PhoneId,
   address: Addr,
-  change: Change,
+  request: GuestRequest,
   new_token: Token,
   now: Int,
 ) -> Outcome {
-  :replied(@carry_out(phone, address, change, new_token, now) catch refusal {
+  :replied(@carry_out(phone, address, request, new_token, now) catch refusal {
     return :refused(refusal)
   })
 }
@@ -31,21 +31,21 @@ pub fn keeps_tokens_secret(
   edit other: Party,
   phone: PhoneId,
   address: Addr,
-  change: Change,
+  request: GuestRequest,
   new_token: Token,
   now: Int,
 ) -> Bool fails nothing {
   proved require look_alike(one, other)
-  proved require if change is :resume(token) { not one.knows(token) and not other.knows(token) }
+  proved require if request is :resume(token) { not one.knows(token) and not other.knows(token) }
   claim result
   claim look_alike(one, other)
 
   // The proof is slow unless it takes joining and leaving by themselves.
-  match change {
+  match request {
     :join(name) => agree_on_join(edit one, edit other, phone, address, name, new_token, now)
     :leave => agree_on_leave(edit one, edit other, phone, address, new_token, now)
-    else => one.outcome(phone, address, change, new_token, now)
-      == other.outcome(phone, address, change, new_token, now)
+    else => one.outcome(phone, address, request, new_token, now)
+      == other.outcome(phone, address, request, new_token, now)
   }
 }
 

@@ -14,11 +14,12 @@ pub data Track { artist: Label, title: Label, length: Length }
 
 pub data Credits { artist: Label, title: Label, added_by: Name }
 
-// The two lengths differ only if a correction came after more than that had been heard.
+// A song plays for longer than it's listed only if a correction came after more than that had been
+// heard.
 pub data Song {
   id: SongId,
   guest: Seat,
-  length: Length,            // how long it plays for, which is what its guest is charged
+  playing_time: Length,      // how long it plays for, which is what its guest is charged
   listed_length: Length,     // what its guest last gave, which is what the phones show
   artist_key: u64,           // If two artists' keys collide, they're only kept apart needlessly.
   credits: Frozen<Credits>,  // The text is shared, since every change copies the whole queue.
@@ -27,7 +28,7 @@ pub data Song {
 pub fn Song.new(id: SongId, guest: Seat, added_by: Name, track: Track) -> Song {
   // The claims about adding a song call this too, so they wouldn't notice a slip in it.
   claim result.id == id and result.guest == guest
-  claim result.length == track.length and result.listed_length == track.length
+  claim result.playing_time == track.length and result.listed_length == track.length
   claim result.artist_key == artist_key(track.artist)
   claim result.credits.artist == track.artist
     and result.credits.title == track.title
@@ -36,7 +37,7 @@ pub fn Song.new(id: SongId, guest: Seat, added_by: Name, track: Track) -> Song {
   Song {
     id,
     guest,
-    length: track.length,
+    playing_time: track.length,
     listed_length: track.length,
     artist_key: artist_key(track.artist),
     credits: Frozen.of(Credits { artist: track.artist, title: track.title, added_by }),

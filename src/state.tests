@@ -1,7 +1,7 @@
 import random
 import ./guests { PhoneId }
 import ./mirror { Mirror }
-import ./requests { Change }
+import ./requests { GuestRequest }
 import ./songs { Track }
 import ./wire
 
@@ -62,7 +62,7 @@ fn make_random_change(edit rng: random.Rng, guest_count: Int, title_size: Int) {
   own = rng.choice(songs.filter(song => song.guest == guest))?.id
   length = 60_000 * (3 + rng.below(3))
   track = Track { artist: ["A", "B"][rng.below(2)], title: "t".repeat(title_size), length }
-  request: Change = match (own, rng.below(3)) {
+  request: GuestRequest = match (own, rng.below(3)) {
     (some(id), 0) => :correct(id, length)
     (some(id), _) if songs.count(song => song.guest == guest) >= 2 * guest_count => :withdraw(id)
     else => :add(track)

@@ -103,8 +103,8 @@ fn Phone.idle_timeout(self) -> Duration {
 
 fn Phone.run(edit self, door: Door, request: Request) -> Reply {
   // A request is carried out as it was sent, for this connection and no other.
-  claim before Party.carry_out(_, phone, address, change, _, _) {
-    phone == old @id and address == old @address and request == :change(change)
+  claim before Party.carry_out(_, phone, address, asked, _, _) {
+    phone == old @id and address == old @address and request == :guest(asked)
   }
 
   // Only a connection that has given the key can give a command.
@@ -119,9 +119,9 @@ fn Phone.run(edit self, door: Door, request: Request) -> Reply {
   claim before Door.admit(_, given) { request == :host(given) }
 
   match request {
-    :change(change) => {
+    :guest(asked) => {
       new_token = codec.hex(Random.bytes(16))
-      :line(state.change((party, now) => party.carry_out(@id, @address, change, new_token, now)))
+      :line(state.change((party, now) => party.carry_out(@id, @address, asked, new_token, now)))
     }
     :host(key) => {
       @host = door.admit(key)

@@ -71,12 +71,12 @@ test "text that's all invisible is blank" {
 test "an invisible character is allowed anywhere in a name or an artist, and changes neither" {
   at = each(0..=3)
   disguised = "{"ann"[..at]}{each(unseen.char_list())}{"ann"[at..]}"
-  expect parse("join {disguised}") == :change(:join(disguised))
+  expect parse("join {disguised}") == :guest(:join(disguised))
   expect artist_key(disguised) == artist_key("ann")
 
   var roster = Roster(names_per_address: 3)
-  roster.join(PhoneId(1), :v4(1), "ann", "first")
-  expect roster.join(PhoneId(2), :v4(2), disguised, "second") fails :name_taken
+  roster.join(PhoneId(1), :v4(1), "ann", "first", free: [])
+  expect roster.join(PhoneId(2), :v4(2), disguised, "second", free: []) fails :name_taken
 }
 
 test "each character is refused just where it should be, and is otherwise kept" {
@@ -92,7 +92,7 @@ test "each character is refused just where it should be, and is otherwise kept" 
       expect parse("add 60 artist | {text}") fails :bad_title
     } else if c != '|' {
       expect parse("add 60 {text} | {text}")
-        == :change(:add(Track { artist: text, title: text, length: 60_000 }))
+        == :guest(:add(Track { artist: text, title: text, length: 60_000 }))
     }
   }
 }

@@ -61,7 +61,7 @@ test "a pause that takes no time still makes two updates" {
   var paused = Lineup()
   paused.pause(7)
   var playing = copy paused
-  playing.unpause(7)
+  playing.play(7)
   expect update(Lineup(), paused, 1) == "end 1 0 paused 7\n"
   expect update(paused, playing, 2) == "end 2 0\n"
 }
