@@ -221,12 +221,11 @@ pub fn Lineup.start_times(self) -> List<Int> {
 
 pub fn Lineup.add(edit self, guest: Seat, name: Name, track: Track, now: Int) -> SongId {
   claim succeeds == (old @songs.count(song => song.guest == guest) < 50)
-  claim never fails :banned
+  claim succeeds or fails :too_many_songs
   claim if succeeds {
     is_permutation(@songs, old @songs + [Song(result, guest, name, track)])
   }
 
-  claim every song in @songs { song.guest == guest or (old @songs).has(song) }
   claim if (old @songs).is_empty() { @position(now) == 0 }
 
   // Only a guest who had no song waiting can have their time raised, and only to the level, less
@@ -238,6 +237,19 @@ pub fn Lineup.add(edit self, guest: Seat, name: Name, track: Track, now: Int) ->
       } else {
         old @times[seat]
       }
+  }
+
+  // These follow from the above, and only help the party's proofs.
+  claim @songs.size == old @songs.size + if succeeds { 1 } else { 0 }
+  claim every song in old @songs { @songs.has(song) }
+  claim every song in @songs {
+    (old @songs).has(song) or (song.guest == guest and song.credits.added_by == name)
+  }
+
+  claim if succeeds {
+    any song in @songs {
+      song.id == result and not (old @songs).has(song) and song.is_made_from(guest, name, track)
+    }
   }
 
   if @songs.count(song => song.guest == guest) >= max_songs_per_guest {
@@ -264,7 +276,7 @@ fn Lineup.time_on_adding(self, guest: Seat) -> Int {
 }
 
 pub fn Lineup.find(self, id: SongId) -> Size {
-  claim never fails :banned
+  claim succeeds or fails :no_such_song
 
   @songs.find_where(song => song.id == id) else fail Refusal.no_such_song
 }
@@ -301,7 +313,7 @@ pub fn Lineup.vote(edit self, voter: Seat, id: SongId, is_for: Bool) {
 pub fn Lineup.withdraw(edit self, guest: Seat, id: SongId, now: Int) {
   spec found = old @songs.first_where(song => song.id == id)
   claim succeeds == (found?.guest == guest)
-  claim never fails :banned
+  claim succeeds or fails :no_such_song | :not_yours
   claim if succeeds and found is some(song) { is_permutation(@songs + [song], old @songs) }
   claim if succeeds {
     every song in @songs { song.id != id }
@@ -331,7 +343,7 @@ pub fn Lineup.withdraw(edit self, guest: Seat, id: SongId, now: Int) {
 // it, or a guest could play a long song and pay for a short one.
 pub fn Lineup.correct(edit self, guest: Seat, id: SongId, length: Length, now: Int) {
   claim succeeds == old @songs.any(song => song.id == id and song.guest == guest)
-  claim never fails :banned
+  claim succeeds or fails :no_such_song | :not_yours
   claim if succeeds { is_corrected(old self, self, id, length, now) }
   claim @started_at == old @started_at and @times == old @times and @last_id == old @last_id
   claim identical(@votes, old @votes)

@@ -1,4 +1,7 @@
 // The guests and their queue, and who may do what to it. Nothing here waits or reads a clock.
+//
+// The claims on Party and on its pub methods are promises, which README.md gives in a user's words.
+// Those on a private function only help to prove them.
 import addr { Addr }
 import ./addresses { NameLimit, is_counted }
 import ./fairness { is_fair }
@@ -11,7 +14,7 @@ import ./requests { GuestRequest, Command }
 import ./songs { Length, Song, SongId, Track }
 import ./typed_text { Name, NameKey }
 
-part hosting, secrecy, proofs/hosting
+part promises, hosting, secrecy, proofs/hosting
 
 // The lineup is shared, so that a change to the roster alone doesn't copy the queue.
 pub type Party { roster: Roster, pub readonly lineup: Frozen<Lineup> }
@@ -67,42 +70,6 @@ spec fn Party.is_spare(self, seat: Seat) -> Bool {
     and every other: Seat { @roster.holder(other) is not none }
 }
 
-// Whether a guest still has just the songs, the time and the votes that they had.
-spec fn keeps_share(before: Lineup, after: Lineup, guest: Seat) -> Bool {
-  after.times[guest] == before.times[guest]
-    and keeps_votes(before, after, guest)
-    and every song in before.songs { song.guest != guest or after.songs.has(song) }
-    and every song in after.songs { song.guest != guest or before.songs.has(song) }
-}
-
-// What's heard is measured by the start times. So no change jumps to another part of the song
-// that's playing, and a new song starts at its beginning.
-spec fn starts_on_time(before: Lineup, after: Lineup, now: Int) -> Bool {
-  after.position(now)
-    == if after.songs.first()?.id == before.songs.first()?.id { before.position(now) } else { 0 }
-}
-
-// Whether a request about a song has left the roster, the music and the other guests alone.
-spec fn acts_for(before: Party, after: Party, phone: PhoneId, now: Int) -> Bool {
-  identical(after.roster, before.roster)
-    and starts_on_time(before.lineup, after.lineup, now)
-    and every other: Seat {
-      other == before.roster.seat_of(phone) or keeps_share(before.lineup, after.lineup, other)
-    }
-}
-
-spec fn Party.owns(self, phone: PhoneId, id: SongId) -> Bool {
-  @lineup.songs.any(song => song.id == id and song.guest == @roster.seat_of(phone))
-}
-
-// Whether a guest who was here still is, with the same token and on the same phones.
-spec fn stays(before: Roster, after: Roster, guest: Seat) -> Bool {
-  before.token_of(guest) is none
-    or (after.token_of(guest) == before.token_of(guest) and every phone: PhoneId {
-      before.seat_of(phone) != guest or after.seat_of(phone) == guest
-    })
-}
-
 pub fn Party.new(names_per_address: NameLimit) -> Party {
   claim result.roster.used_names.limit == names_per_address
   claim result.lineup.paused_at is none and result.roster.banned.is_empty()
@@ -125,121 +92,21 @@ pub fn Party.carry_out(
   new_token: Token,
   now: Int,
 ) -> Text {
-  spec roster = old @roster
-  spec lineup = old @lineup
-  spec own_seat = roster.seat_of(phone)
+  // src/promises.stet spells these out.
+  spec before = old self
 
-  // A request touches nobody but the guest that its phone speaks for.
-  claim every other: Seat {
-    other == own_seat or (keeps_share(lineup, @lineup, other) and stays(roster, @roster, other))
-  }
+  // No request does harm.
+  claim spares_other_guests(before, self, phone)
+  claim keeps_songs(before.lineup, @lineup, request)
+  claim starts_on_time(before.lineup, @lineup, now)
+  claim signs_in_only_as_asked(before.roster, @roster, phone, request)
+  claim request is :join(_) or identical(@roster.used_names, before.roster.used_names)
 
-  // Nor does it lose one of their own songs, unless they withdraw it or leave before it's
-  // announced. Only a correction changes a song, and only the one that it names.
-  claim every at, song in lineup.songs {
-    @lineup.songs.has(song)
-      or request == :withdraw(song.id)
-      or (request is :leave and at >= 2)
-      or (request is :correct(id, _) and id == song.id)
-  }
-
-  // Only an `add` makes the queue longer, and by just one song.
-  claim @lineup.songs.size <= lineup.songs.size + if request is :add(_) { 1 } else { 0 }
-
-  claim starts_on_time(lineup, @lineup, now)
-
-  // Whoever joins gets the seat that their name has had, if it's been kept, and its time.
-  claim if request is :join(name) {
-    identical(@lineup, lineup)
-      and if succeeds {
-        has_joined(roster, @roster, phone, NameKey(name), new_token) and result == "ok {new_token}"
-      }
-  }
-
-  claim if request is :join(name) and own_seat is none {
-    every seat: Seat {
-      if roster.holder(seat) == NameKey(name) {
-        succeeds
-          == (roster.token_of(seat) is none
-            and not lineup.songs.any(song => song.guest == seat)
-            and roster.used_names.allows(address, NameKey(name))
-            and not roster.bars(address, NameKey(name)))
-      }
-    }
-  }
-
-  // No join gets past a ban, and nobody else is told that they're banned.
-  claim (fails :banned)
-    == (request is :join(name) and own_seat is none and roster.bars(address, NameKey(name)))
-
-  // Every join counts against the address that it came from, and no other request does.
-  claim if succeeds and request is :join(name) {
-    is_counted(roster.used_names, @roster.used_names, address, NameKey(name))
-  } else {
-    identical(@roster.used_names, roster.used_names)
-  }
-
-  // The only other way to speak for a guest is to give their token.
-  claim if request is :resume(token) {
-    identical(@lineup, lineup)
-      and succeeds == (own_seat is none and any seat: Seat { roster.token_of(seat) == token })
-      and if succeeds {
-        @roster.seat_of(phone) is some(seat)
-          and roster.token_of(seat) == token
-          and result == "ok {@roster.name_of(seat)}"
-      }
-  }
-
-  claim every it: PhoneId {
-    @roster.seat_of(it) is none
-      or @roster.seat_of(it) == roster.seat_of(it)
-      or (it == phone and request is :join(_) | :resume(_))
-  }
-
-  // The other requests are accepted from a guest whenever they should be, and act in their name.
-  claim if request is :add(track) {
-    succeeds == (own_seat is some(seat) and lineup.songs.count(song => song.guest == seat) < 50)
-      and if succeeds and own_seat is some(seat) {
-        any song in @lineup.songs {
-          not lineup.songs.has(song)
-            and song == Song(song.id, seat, roster.name_of(seat), track)
-            and result == "ok {song.id}"
-        }
-      }
-  }
-
-  claim if request is :withdraw(id) {
-    succeeds == (old self).owns(phone, id)
-      and if succeeds {
-        not @lineup.songs.any(song => song.id == id) and result == "ok"
-      }
-  }
-
-  claim if request is :correct(id, length) {
-    succeeds == (old self).owns(phone, id)
-      and identical(@lineup.votes, lineup.votes)
-      and @lineup.times == lineup.times
-      and if succeeds {
-        is_corrected(lineup, @lineup, id, length, now) and result == "ok"
-      }
-  }
-
-  claim if request is :vote(id, is_for) {
-    succeeds == (own_seat is not none and lineup.songs.any(song => song.id == id))
-      and if succeeds and own_seat is some(seat) {
-        @lineup.votes.has(id, seat) == is_for and result == "ok"
-      }
-  }
-
-  claim if request is :leave {
-    succeeds == (own_seat is not none)
-      and if succeeds and own_seat is some(seat) {
-        @roster.token_of(seat) is none
-          and @lineup.times[seat] == lineup.times[seat]
-          and every at in 2..@lineup.songs.size { @lineup.songs[at].guest != seat }
-          and every id: SongId { not @lineup.votes.has(id, seat) }
-          and result == "ok"
-      }
+  // It's accepted when it should be, and then does what it says.
+  claim decides_rightly(before, phone, address, request, is_accepted: succeeds)
+  claim (fails :banned) == is_barred(before.roster, phone, address, request)
+  claim if succeeds {
+    has_carried_out(before, self, phone, address, request, new_token, now, result)
   }
 
   match request {
@@ -288,18 +155,27 @@ fn Party.vacate(edit self, guest: Seat) {
   @lineup.edit_value(lineup => lineup.leave(guest))
 }
 
+fn Party.vote(edit self, phone: PhoneId, id: SongId, is_for: Bool) {
+  guest = @seat_of(phone)
+  @lineup.edit_value(lineup => lineup.vote(guest, id, is_for))
+}
+
+// Whether a request about a song has left the roster, the music and the other guests alone.
+spec fn acts_for(before: Party, after: Party, phone: PhoneId, now: Int) -> Bool {
+  identical(after.roster, before.roster)
+    and starts_on_time(before.lineup, after.lineup, now)
+    and spares_other_guests(before, after, phone)
+}
+
+// The proof of `carry_out` is too large to do in one piece. So `add`, `withdraw` and `correct` each
+// claim their own share of its promises, and list their refusals, to show that none is `banned`.
 fn Party.add(edit self, phone: PhoneId, track: Track, now: Int) -> SongId {
-  spec songs = old @lineup.songs
-  spec own_seat = (old @roster).seat_of(phone)
-  claim never fails :banned
-  claim acts_for(old self, self, phone, now)
-  claim succeeds == (own_seat is some(seat) and songs.count(song => song.guest == seat) < 50)
-  claim @lineup.songs.size <= songs.size + 1 and every song in songs { @lineup.songs.has(song) }
-  claim if succeeds and own_seat is some(seat) {
+  claim acts_for(old self, self, phone, now) and keeps_songs(old @lineup, @lineup, :add(track))
+  claim succeeds == (old self).has_room(phone)
+  claim succeeds or fails :not_joined | :too_many_songs
+  claim if succeeds {
     any song in @lineup.songs {
-      song.id == result
-        and not songs.has(song)
-        and song == Song(song.id, seat, (old @roster).name_of(seat), track)
+      song.id == result and is_new_song(old self, phone, track, song)
     }
   }
 
@@ -308,31 +184,22 @@ fn Party.add(edit self, phone: PhoneId, track: Track, now: Int) -> SongId {
   @lineup.edit_value(lineup => lineup.add(guest, name, track, now))
 }
 
-fn Party.vote(edit self, phone: PhoneId, id: SongId, is_for: Bool) {
-  guest = @seat_of(phone)
-  @lineup.edit_value(lineup => lineup.vote(guest, id, is_for))
-}
-
 fn Party.withdraw(edit self, phone: PhoneId, id: SongId, now: Int) {
-  claim never fails :banned
-  claim acts_for(old self, self, phone, now) and succeeds == (old self).owns(phone, id)
-  claim @lineup.songs.size <= old @lineup.songs.size
-  claim if succeeds {
-    not @lineup.songs.any(song => song.id == id)
-      and every song in old @lineup.songs { song.id == id or @lineup.songs.has(song) }
-  }
+  claim acts_for(old self, self, phone, now) and keeps_songs(old @lineup, @lineup, :withdraw(id))
+  claim succeeds == (old self).owns(phone, id)
+  claim succeeds or fails :not_joined | :no_such_song | :not_yours
+  claim if succeeds { not @lineup.songs.any(song => song.id == id) }
 
   guest = @seat_of(phone)
   @lineup.edit_value(lineup => lineup.withdraw(guest, id, now))
 }
 
 fn Party.correct(edit self, phone: PhoneId, id: SongId, length: Length, now: Int) {
-  claim never fails :banned
-  claim acts_for(old self, self, phone, now) and succeeds == (old self).owns(phone, id)
-  claim identical(@lineup.votes, old @lineup.votes) and @lineup.times == old @lineup.times
-  claim @lineup.songs.size == old @lineup.songs.size
-  claim every song in old @lineup.songs { song.id == id or @lineup.songs.has(song) }
-  claim if succeeds { is_corrected(old @lineup, @lineup, id, length, now) }
+  claim acts_for(old self, self, phone, now)
+    and keeps_songs(old @lineup, @lineup, :correct(id, length))
+  claim succeeds == (old self).owns(phone, id)
+  claim succeeds or fails :not_joined | :no_such_song | :not_yours
+  claim if succeeds { has_corrected(old @lineup, @lineup, id, length, now) }
 
   guest = @seat_of(phone)
   @lineup.edit_value(lineup => lineup.correct(guest, id, length, now))

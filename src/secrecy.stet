@@ -20,10 +20,6 @@ spec fn look_alike(one: Party, other: Party) -> Bool {
   identical(one.lineup, other.lineup) and guests.differ_only_in_tokens(one.roster, other.roster)
 }
 
-spec fn Party.knows(self, token: Token) -> Bool {
-  any seat: Seat { @roster.token_of(seat) == token }
-}
-
 // If the guests had other tokens, a request would get the same reply or refusal and leave the same
 // queue, unless it's a `resume` that gives one of those tokens. It says nothing about timing.
 pub fn keeps_tokens_secret(

@@ -43,3 +43,8 @@ pub fn Song.new(id: SongId, guest: Seat, added_by: Name, track: Track) -> Song {
     credits: Frozen.of(Credits { artist: track.artist, title: track.title, added_by }),
   }
 }
+
+pub spec fn Song.is_made_from(self, guest: Seat, added_by: Name, track: Track) -> Bool {
+  opaque
+  self == Song(@id, guest, added_by, track)
+}
