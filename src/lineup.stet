@@ -24,9 +24,10 @@ pub type Lineup {
   pub readonly level: Int = 0,                  // what a guest with no song waiting is raised to
   last_id: SongId = 0,
 }
-  claim is_fair(@songs, announced, @times)
+  // A change that's refused changes nothing.
+  claim every method { succeeds or identical(self, old self) }
 
-  // Requests and updates name a song by its id, and an update uses 0 for the front of the queue.
+  // Ids: requests and updates name a song by its id, and an update uses 0 for the front.
   claim @last_id >= 0 and has_own_ids(@songs, @last_id)
 
   // No id is ever used again, even once its song has gone. Only `correct` changes a song, and it
@@ -36,37 +37,8 @@ pub type Lineup {
       and every song in @songs { (old @songs).has(song) or song.id > old @last_id }
   }
 
-  // A song plays for the length that the phones show, unless more than that has been heard already.
-  claim plays_as_listed(@songs)
-
-  // A guest is charged for just what was heard of their songs. `add` says when it raises a time.
-  claim every pub method except [add] {
-    every guest: Seat {
-      @times[guest] == old @times[guest] + heard(old self, self, guest)
-    }
-  }
-
-  // The fairness of a whole party follows from this, as src/listening.stet proves.
-  claim every method except [replan] { is_fair_change(old self, self) }
-
-  // Nobody with a song in the queue is counted as more than forty minutes behind any other guest.
-  claim every song in @songs {
-    every other: Seat { @times[other] <= @times[song.guest] + 40 * 60 * 1_000 }
-  }
-
-  // That will still be so as the announced songs end, and for a guest who is raised to the level.
-  claim is_within_lead(@songs, announced, @times)
-  claim every guest: Seat { @times[guest] <= @level + max_lead }
-
-  // No guest's time is ever wiped out.
-  claim every method except [replan] {
-    every guest: Seat { @times[guest] >= old @times[guest] }
-  }
-
-  // The level is the time of the guest whose song is next, or else playing. A silence keeps it.
-  claim if @songs.size >= 2 { @level == @times[@songs[1].guest] }
-  claim if @songs.size == 1 { @level == @times[@songs[0].guest] }
-  claim every method { not @songs.is_empty() or @level == old @level }
+  // The order: beyond the announced songs, none waits for one whose guest has had more time.
+  claim is_fair(@songs, announced, @times)
 
   // The song that's playing plays on. `withdraw` and `advance` each say when they end it, and
   // `play` how far it moves the start.
@@ -75,7 +47,7 @@ pub type Lineup {
   // The song announced as next stays next, or begins to play, unless it's withdrawn.
   claim every method except [withdraw, correct, replan] { keeps_next(old @songs, @songs) }
 
-  // A song keeps its votes for as long as it's in the queue, unless a voter changes their own.
+  // Votes: a song keeps them for as long as it's in the queue, unless a voter changes their own.
   claim every pub method except [vote, leave] {
     every voter: Seat { keeps_votes(old self, self, voter) }
   }
@@ -89,24 +61,50 @@ pub type Lineup {
     @songs.size != old @songs.size or moves_only_for_votes(old self, self)
   }
 
-  // A change that's refused changes nothing.
-  claim every method { succeeds or identical(self, old self) }
+  // Time: a guest is charged for just what was heard of their songs. `add` says when it raises one.
+  claim every pub method except [add] {
+    every guest: Seat {
+      @times[guest] == old @times[guest] + heard(old self, self, guest)
+    }
+  }
+
+  // A song plays for the length that the phones show, unless more than that has been heard already.
+  claim plays_as_listed(@songs)
+
+  // No seat's time is ever lowered.
+  claim every method except [replan] {
+    every guest: Seat { @times[guest] >= old @times[guest] }
+  }
+
+  // The level is the time of the guest whose song is next, or else playing. A silence keeps it.
+  claim if @songs.size >= 2 { @level == @times[@songs[1].guest] }
+  claim if @songs.size == 1 { @level == @times[@songs[0].guest] }
+  claim every method { not @songs.is_empty() or @level == old @level }
+
+  // Nobody with a song in the queue is counted as more than forty minutes behind any other guest.
+  claim every song in @songs {
+    every other: Seat { @times[other] <= @times[song.guest] + 40 * 60 * 1_000 }
+  }
+
+  // The fairness of a whole party follows from this, as src/listening.stet proves.
+  claim every method except [replan] { is_fair_change(old self, self) }
+
+  // All of the above are promises, and these two only help to prove them. The forty minutes will
+  // still hold as the announced songs end, and for a guest who is raised to the level.
+  claim is_within_lead(@songs, announced, @times)
+  claim every guest: Seat { @times[guest] <= @level + max_lead }
 
 spec fn has_own_ids(songs: [Song], last_id: SongId) -> Bool {
   songs.all_distinct(song => song.id) and every song in songs { 1 <= song.id <= last_id }
 }
 
-spec fn plays_as_listed(songs: [Song]) -> Bool {
-  opaque
-  every song in songs {
-    song.playing_time == song.listed_length
-      or (song.playing_time > song.listed_length and song == songs.first())
-  }
-}
-
 spec fn plays_on(before: Lineup, after: Lineup) -> Bool {
   before.songs.is_empty()
     or (after.songs.first() == before.songs[0] and after.started_at == before.started_at)
+}
+
+spec fn keeps_next(before: [Song], after: [Song]) -> Bool {
+  before.size < 2 or after.first_items(2) == before[..2] or after.first() == before[1]
 }
 
 pub spec fn keeps_votes(before: Lineup, after: Lineup, voter: Seat) -> Bool {
@@ -147,8 +145,12 @@ proof fn may_move(songs: [Song], before: Lineup, votes: Votes, guest: Seat) {
   if not songs.is_empty() { may_move(songs[..songs.size - 1], before, votes, guest) }
 }
 
-spec fn keeps_next(before: [Song], after: [Song]) -> Bool {
-  before.size < 2 or after.first_items(2) == before[..2] or after.first() == before[1]
+spec fn plays_as_listed(songs: [Song]) -> Bool {
+  opaque
+  every song in songs {
+    song.playing_time == song.listed_length
+      or (song.playing_time > song.listed_length and song == songs.first())
+  }
 }
 
 // Whether one song now has this length, and the queue has the same songs otherwise. The first two

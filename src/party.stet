@@ -18,6 +18,7 @@ part promises, hosting, secrecy, proofs/hosting
 
 // The lineup is shared, so that a change to the roster alone doesn't copy the queue.
 pub type Party { roster: Roster, pub readonly lineup: Frozen<Lineup> }
+  // The fairness of a whole party follows from this, as src/listening.stet proves.
   claim every method { is_fair_change(old @lineup, @lineup) }
 
   // A request that's refused changes nothing.
