@@ -1,14 +1,9 @@
 #!/usr/bin/env python3
-"""Checks that a phone that opens every connection it can doesn't shut the other phones out.
-
-PROGRAM is the server's path, and PORT is a free port.
-"""
-import os
-import resource
+"""Checks that a phone that opens every connection it can doesn't shut the other phones out."""
 import socket
-import subprocess
 
-PORT = int(os.environ["PORT"])
+from phones import PORT, party
+
 FILES = 512  # This leaves the server few slots, so that they fill quickly.
 connections = []
 
@@ -23,16 +18,8 @@ def can_watch(address):
         return False
 
 
-server = subprocess.Popen(
-    [os.environ["PROGRAM"], "--listen", f"127.0.0.1:{PORT}"],
-    stdout=subprocess.PIPE,
-    preexec_fn=lambda: resource.setrlimit(resource.RLIMIT_NOFILE, (FILES, FILES)),
-)
-try:
-    assert server.stdout.readline().startswith(b"listening on")
+with party(max_files=FILES):
     assert not all(can_watch("127.0.0.1") for _ in range(FILES))
     assert len(connections) > 200, "a whole party should fit behind one address"
     for phone in range(2, 42):
         assert can_watch(f"127.0.0.{phone}"), f"phone {phone} was shut out"
-finally:
-    server.kill()

@@ -4,80 +4,42 @@
 Runs a party through the built server with every seat taken. The busy guests fill their quotas, with
 the longest titles. Then it tries each command, and checks every copy of the queue against `list`.
 
-PROGRAM is the server's path, and PORT is a free port. With `one-artist`, every song has the same
-artist and length, which is the most work to order.
+With `one-artist`, every song has the same artist and length, which is the most work to order.
 """
 import asyncio
-import os
 import random
 import signal
-import subprocess
 import sys
 import time
 
+from phones import PORT, party
+from queue_copy import QueueCopy
+
 GUESTS, SONGS_EACH = 200, 50
-KEY = "k" * 64
-PORT = int(os.environ["PORT"])
+LONGEST_KEY = "k" * 64
 BUSY_GUESTS = int(sys.argv[1]) if sys.argv[1:] else 60
 ONE_ARTIST = sys.argv[2:] == ["one-artist"]
 
 
-class Phone:
-    """A connection, and its copy of the queue as a linked list that starts and ends at the id 0."""
+class AsyncPhone:
+    """A connection that keeps its copy of the queue current while the others act."""
 
     async def connect(self):
         self.reader, self.writer = await asyncio.open_connection("127.0.0.1", PORT)
-        self.replies = asyncio.Queue()
+        self.replies, self.copy = asyncio.Queue(), QueueCopy()
         self.listener = asyncio.create_task(self.listen())
         return self
 
     async def listen(self):
-        async for line in self.reader:
-            word, _, rest = line.decode().rstrip("\n").partition(" ")
+        async for received in self.reader:
+            line = received.decode().rstrip("\n")
+            word, _, rest = line.partition(" ")
             if word in ("ok", "error", "bye"):
                 self.replies.put_nowait((word, rest))
+            elif word == "song":
+                self.listed.append(line)
             else:
-                self.follow(word, rest)
-
-    def follow(self, word, rest):
-        fields = rest.split(" ", 5)
-        if word == "song":
-            self.listed.append(rest)
-        elif word == "clear":
-            self.songs, self.next, self.previous = {}, {"0": "0"}, {"0": "0"}
-        elif word == "add":
-            self.songs[fields[0]] = fields[2:]
-            self.link(*fields[:2])
-        elif word == "move":
-            self.unlink(fields[0])
-            self.link(*fields)
-        elif word == "drop":
-            self.unlink(rest)
-            del self.songs[rest]
-        elif word == "votes":
-            self.songs[fields[0]][2] = fields[1]
-        elif word == "length":
-            self.songs[fields[0]][1] = fields[1]
-        else:
-            assert word == "end", word
-            self.started_at = int(fields[1])
-
-    def link(self, song, after):
-        following = self.next[after]
-        self.next[after], self.previous[song] = song, after
-        self.next[song], self.previous[following] = following, song
-
-    def unlink(self, song):
-        after, following = self.previous.pop(song), self.next.pop(song)
-        self.next[after], self.previous[following] = following, after
-
-    def screen(self):
-        lines, song, start = [], self.next["0"], self.started_at
-        while song != "0":
-            lines.append(" ".join([song, str(start), *self.songs[song]]))
-            start += int(self.songs[song][1]) * 1000
-            song = self.next[song]
-        return lines
+                self.copy.follow(line)
 
     async def ask(self, request, expected="ok"):
         self.listed = []
@@ -99,9 +61,9 @@ async def timed(name, request):
     print(f"{name}: {(time.monotonic() - start) * 1000:.0f} ms")
 
 
-async def hanging_up_is_cheap(guest, token):
+async def hanging_up_is_cheap(server, guest, token):
     """Whether 300 phones that hang up together hold a guest up for less time than 80 votes take."""
-    phones = [await Phone().connect() for _ in range(300)]
+    phones = [await AsyncPhone().connect() for _ in range(300)]
     for phone in phones:
         await phone.ask(f"resume {token}")
     start = time.monotonic()
@@ -123,11 +85,11 @@ async def hanging_up_is_cheap(guest, token):
     return stall < voting
 
 
-async def party():
+async def try_every_request(server):
     rng = random.Random(1)
-    watchers = [await Phone().connect()]
+    watchers = [await AsyncPhone().connect()]
     await watchers[0].ask("watch")
-    guests = [await Phone().connect() for _ in range(GUESTS)]
+    guests = [await AsyncPhone().connect() for _ in range(GUESTS)]
     tokens = [await guest.ask(f"join {seat:g>64}") for seat, guest in enumerate(guests)]
     assert await watchers[0].ask("join late", "error") == "party_full"
     busy = guests[:BUSY_GUESTS]
@@ -140,14 +102,14 @@ async def party():
 
     # A second or third try allows for a busy machine.
     for seat in range(3):
-        if await hanging_up_is_cheap(guests[seat], tokens[seat]):
+        if await hanging_up_is_cheap(server, guests[seat], tokens[seat]):
             break
     else:
         raise AssertionError("phones that hang up together stall the party")
 
-    watchers += [await Phone().connect() for _ in range(2)]
+    watchers += [await AsyncPhone().connect() for _ in range(2)]
     await timed("watch", watchers[1].ask("watch"))
-    assert len(watchers[1].screen()) == BUSY_GUESTS * SONGS_EACH
+    assert len(watchers[1].copy.screen()) == BUSY_GUESTS * SONGS_EACH
     await timed("vote", guests[1].ask(f"vote {guests[2].ids[-1]}"))
     votes = [guest.ask(f"vote {rng.choice(rng.choice(busy).ids)}") for guest in guests]
     await timed("everyone voting", asyncio.gather(*votes))
@@ -162,14 +124,14 @@ async def party():
     await watchers[2].ask("watch")
 
     # The guest whose song is playing is the most work to ban.
-    host = await Phone().connect()
-    await host.ask(f"host {KEY}")
+    host = await AsyncPhone().connect()
+    await host.ask(f"host {LONGEST_KEY}")
     await timed("pause", host.ask("pause"))
     await timed("remove", host.ask(f"remove {guests[3].ids[-1]}"))
     await guests[3].ask(new_song(rng))
     await host.ask("list")
     assert len(host.listed) == (BUSY_GUESTS - 1) * SONGS_EACH
-    playing = host.listed[0].split()[2]
+    playing = host.listed[0].split()[3]
     await timed("ban", host.ask(f"ban {playing}"))
     await timed("unban", host.ask(f"unban {playing}"))
     await timed("play", host.ask("play"))
@@ -178,20 +140,12 @@ async def party():
     assert len(guests[0].listed) == (BUSY_GUESTS - 2) * SONGS_EACH
     for watcher in watchers:
         await watcher.ask("time")
-        assert watcher.screen() == guests[0].listed
+        assert watcher.copy.screen() == guests[0].listed
     for phone in watchers + guests + [host]:
         phone.writer.close()
 
 
-server = subprocess.Popen(
-    [os.environ["PROGRAM"], "--listen", f"127.0.0.1:{PORT}", "--names-per-address", str(GUESTS)]
-    + ["--host-key", KEY],
-    stdout=subprocess.PIPE,
-)
-try:
-    assert server.stdout.readline().startswith(b"listening on")
-    asyncio.run(asyncio.wait_for(party(), 600))
+with party("--names-per-address", str(GUESTS), "--host-key", LONGEST_KEY) as server:
+    asyncio.run(asyncio.wait_for(try_every_request(server), 600))
     server.terminate()
     assert server.wait(10) == 0
-finally:
-    server.kill()

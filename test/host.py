@@ -2,9 +2,7 @@
 """Checks the host's key, and the addresses that a ban bars, on the built server."""
 import subprocess
 
-from phones import COMMAND, Phone, party
-
-KEY = "open-sesame-123"
+from phones import COMMAND, KEY, Phone, party
 
 
 def a_key_is_12_to_64_printable_characters():

@@ -56,9 +56,9 @@ def a_name_is_taken_until_its_songs_have_ended():
         for ids in [[1, 2], [2]]:
             assert ann.ask("join ann") == "error name_taken"
             assert stranger.ask("join ann") == "error name_taken"
-            assert stranger.queue() == ids
+            assert stranger.ids() == ids
             deadline = time.monotonic() + 30
-            while stranger.queue() == ids:
+            while stranger.ids() == ids:
                 assert time.monotonic() < deadline
                 time.sleep(0.1)
         stranger.join("ann")

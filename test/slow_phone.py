@@ -11,11 +11,12 @@ import sys
 import threading
 import time
 
-from phones import PORT, Phone, party
+from phones import KEY, PORT, Phone, party
+from queue_copy import QueueCopy
 
 GUESTS = int(sys.argv[1]) if sys.argv[1:] else 60
-KEY = "open-sesame-123"
 FIXED = 500_000  # The server's system holds about 290 KB for a slow phone, and the phone's 130 KB.
+REPLIES = ("ok", "error", "song")  # how the lines that aren't part of an update begin
 
 
 class Watcher:
@@ -53,57 +54,31 @@ class Watcher:
             assert time.monotonic() < deadline, f"no reply to {requests[-1]}"
             time.sleep(0.05)
 
-    def lines(self, since=0):
-        return [line.split(" ", 3) for line in self.received[since:].decode().splitlines()]
+    def first_words(self, since):
+        return [line.split()[0] for line in self.received[since:].decode().splitlines()]
 
     def screen(self):
         """Its copy of the queue, as `list` would give it."""
-        for word, *fields in self.lines():
-            if word == "clear":
-                songs, following, previous = {}, {"0": "0"}, {"0": "0"}
-            if word in ("move", "drop"):
-                before, after = previous.pop(fields[0]), following.pop(fields[0])
-                following[before], previous[after] = after, before
-            if word in ("add", "move"):
-                song, before = fields[:2]
-                after = following[before]
-                following[before], following[song] = song, after
-                previous[song], previous[after] = before, song
-            if word == "add":
-                songs[fields[0]] = fields[2].split(" ", 3)
-            if word in ("length", "votes"):
-                songs[fields[0]][1 if word == "length" else 2] = fields[1]
-            if word == "end":
-                start = int(fields[1])
-        lines, song = [], following["0"]
-        while song != "0":
-            lines.append(" ".join(["song", song, str(start), *songs[song]]))
-            start += int(songs[song][1]) * 1000
-            song = following[song]
-        return lines
+        copy = QueueCopy()
+        for line in self.received.decode().splitlines():
+            if not line.startswith(REPLIES):
+                copy.follow(line)
+        return copy.screen()
 
     def close(self):
         self.socket.shutdown(socket.SHUT_RDWR)
         self.socket.close()
 
 
-def send_all(phone, requests):
-    print(*requests, sep="\n", file=phone.lines, flush=True)
-
-
-def replies(phone, count):
-    lines = [phone.lines.readline().split() for _ in range(count)]
-    assert all(words[0] == "ok" for words in lines), lines
-    return lines
+def all_accepted(phone, requests):
+    """Sends the requests at once, and returns the words of each reply."""
+    replies = [line.split() for line in phone.ask_all(requests)]
+    assert all(words[0] == "ok" for words in replies), replies
+    return replies
 
 
 def listed():
-    """Returns the songs' lines, and the line that ends them."""
-    phone = Phone("127.0.0.1")
-    lines = [phone.ask("list")]
-    while lines[-1].startswith("song "):
-        lines.append(phone.lines.readline().rstrip("\n"))
-    return lines[:-1], lines[-1]
+    return Phone("127.0.0.1").list()
 
 
 def fill_queue():
@@ -111,18 +86,17 @@ def fill_queue():
     rng = random.Random(1)
     phones = [Phone(f"127.0.1.{seat + 1}") for seat in range(GUESTS)]
     for seat, phone in enumerate(phones):
-        phone.token = phone.join(f"g{seat}")
+        phone.join(f"g{seat}")
     guests = []
     for phone in phones:
-        send_all(phone, [f"add {rng.choice([180, 210, 240])} {rng.choice('AB')} | t" for _ in range(50)])
-        guests.append((phone, replies(phone, 50)[0][1]))
+        songs = [f"add {rng.choice([180, 210, 240])} {rng.choice('AB')} | t" for _ in range(50)]
+        guests.append((phone, all_accepted(phone, songs)[0][1]))
     return guests
 
 
 def a_slow_host_can_pause_the_music(guest, song):
     host = Watcher(speed=100_000)
-    send_all(guest, [f"length {song} {seconds}" for seconds in [240, 180] * 100])
-    replies(guest, 200)
+    all_accepted(guest, [f"length {song} {seconds}" for seconds in [240, 180] * 100])
     time.sleep(5)
     host.ask("pause")
     songs, end = listed()
@@ -190,7 +164,7 @@ def a_stalled_phone_is_soon_current_and_answered_in_order(guest, song):
     assert not host.reader.is_alive() and len(host.received) - since <= limit
     songs, end = listed()
     lines = host.received[since:].decode().splitlines()
-    answers = [line for line in lines if line.startswith(("ok", "error", "song"))]
+    answers = [line for line in lines if line.startswith(REPLIES)]
     assert answers[:3] == ["ok", "error no_such_song", "ok"] and answers[3:-3] == songs
     assert answers[-3].split()[2:] == end.split()[2:]
     assert answers[-2:] == ["error not_joined", "error unknown_command"]
@@ -211,7 +185,7 @@ def guests_who_act_at_once_leave_no_fast_phone_behind(guests):
         watcher.ask()
     for watcher, since in zip(watchers, starts):
         watcher.ask("time")
-        words = [line[0] for line in watcher.lines(since) if line[0] not in ("move", "ok")]
+        words = [word for word in watcher.first_words(since) if word not in ("move", "ok")]
         assert words == ["length", "end"] * len(guests), words[:20]
         watcher.close()
 
@@ -223,7 +197,7 @@ def a_fast_phone_gets_every_update(guest, song):
         assert guest.ask(f"length {song} {seconds}") == "ok"
         time.sleep(1)
     watcher.ask("time")
-    words = [line[0] for line in watcher.lines(since) if line[0] != "move"]
+    words = [word for word in watcher.first_words(since) if word != "move"]
     assert words == ["length", "end"] * 10 + ["ok"], words
     assert watcher.screen() == listed()[0]
     watcher.close()
