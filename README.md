@@ -1,36 +1,62 @@
 # Fair Party Queue
 
-A TCP server for a music queue that a party's guests share. It orders the songs by how much playing
-time each guest has had, and keeps a copy of the queue current on every phone. It plays no sound
-itself: the speakers watch the queue as a phone does. The party is kept in memory, so a restart
-begins a new one.
+At a party, whoever adds the most songs usually takes over the speakers. This server keeps a queue that
+the guests share, and orders it by how much playing time each of them has had. Guests add songs and
+vote from their phones, over TCP, and every phone can show the same queue. The server plays no sound
+itself: the speakers watch the queue as a phone does.
+
+## Running a party
+Build the server, and start it.
 
     stet build
     tmp/main --listen 127.0.0.1:7700
 
-Listen on `0.0.0.0:7700` to let phones in. Guests need no password, and nothing is encrypted, so
-keep it to the party's own network. To try it, connect with any line client, such as
-`nc 127.0.0.1 7700`, and type the lines marked `>`. Your token and times will differ.
+In another terminal, connect with any line client, such as `nc 127.0.0.1 7700`. Type the lines that are
+marked `>`, without the mark. Your tokens and times will differ.
 
     > join ann
     ok 5f0c1e7a9b3d42868a1f6c0d2e4b7a93
-    > add 166 ABBA | Waterloo
+    > add 600 Donna Summer | I Feel Love
     ok 1
-    > add 209 Queen | Don't Stop Me Now
+    > add 166 ABBA | Waterloo
     ok 2
+    > add 209 Queen | Don't Stop Me Now
+    ok 3
+
+Ann's first song starts at once, and lasts 600 seconds. While it plays, connect as Bob from a third
+terminal.
+
+    > join bob
+    ok c81d04b6e27f4a59b3306d9e1f8a7c25
+    > add 280 Blondie | Atomic
+    ok 4
     > list
-    song 1 4000 ann 166 0 ABBA | Waterloo
-    song 2 170000 ann 209 0 Queen | Don't Stop Me Now
-    ok 9000
+    song 1 4000 ann 600 0 Donna Summer | I Feel Love
+    song 2 604000 ann 166 0 ABBA | Waterloo
+    song 4 770000 bob 280 0 Blondie | Atomic
+    song 3 1050000 ann 209 0 Queen | Don't Stop Me Now
+    ok 30000
+
+Bob has had no time yet, so his song goes ahead of Ann's third. Her second was already announced as
+next, so it stays.
+
+For a real party, listen on `0.0.0.0:7700` to let phones in. Guests need no password, and nothing is
+encrypted, so keep it to the party's own network. The party is kept in memory, so a restart begins a
+new one.
+
+## Guests and their names
+A guest is a name, and has one of 200 seats. Joining gives them a token, with which they can `resume`
+on another connection. A dropped connection isn't leaving, but a guest has left after an hour with no
+phone connected. A name is taken while its guest is here, and after they leave, for as long as a song
+of theirs is in the queue.
+
+Time is counted for the seat. Once all 200 have been used, a newcomer takes on the seat and the time of
+a guest who has left. If that guest comes back, they're a newcomer too.
 
 An address, whatever its port, may join under three different names in a whole party, counting those
 that have left. A fourth gets `error too_many_names`, unless there's another reason to refuse it.
 `resume` is never limited or counted. If guests share an address, set another limit, from 1 up, with
 `--names-per-address N`.
-
-A dropped connection isn't leaving, but a guest has left after an hour with no phone connected.
-A name is taken while its guest is here, and after they leave, for as long as a song of theirs is in
-the queue.
 
 ## What guests type
 Names, artists and titles are shown as they were typed.
@@ -129,7 +155,7 @@ own by NOW. A line that's empty or only white space gets no reply, and changes n
 | `time` | `ok NOW` | Reads the clock |
 
 Those from `host` on work without joining. An artist can't contain `|`, but a title can. The same song
-may be added twice, so check the queue before retrying an `add` that got no reply.
+may be added twice, so check the queue before retrying an `add` that got no reply. No ID is used twice.
 
 ### Errors
 A request that's refused changes nothing. The server closes the connection after the first two of these.
@@ -204,110 +230,76 @@ artist or a title 256, and a line 1,024.
 - A guest can hold back another's song by giving its artist for their own.
 - Wrong keys aren't slowed or logged.
 - Names that only look alike, or look blank, may still be accepted.
+- With all 10,000 places filled, a change takes about 10 ms, or 50 ms if every song has the same artist
+  and length. A ban takes two or three times that.
+- Each address's names are kept for the whole party. A join copies them, which takes about 3 ms once
+  30,000 addresses have joined.
 
 ## What's proved
-The proofs are about calls that return, so they don't rule out a panic. They hold with a host too:
-`remove` counts as withdrawing a song, and `ban` as leaving and then withdrawing the announced ones.
+These hold whatever guests and hosts ask for, once a request has been parsed. The proofs don't rule out
+a panic. Time is a seat's, and what's heard goes by the server's clock.
 
-A guest here means a name, which has one of 200 seats. Time is counted for the seat. So once all 200
-have been used, a newcomer takes on the time of a guest who has left. If that guest comes back, they're
-a newcomer too, and the rules below don't count what they played before.
+**Time is shared fairly.**
+- A guest is charged for just what was heard of their songs, and never for a pause. Otherwise their time
+  only changes when it's raised, as they add a song with none waiting.
+- Beyond the two announced songs, no song is due to start while a guest who will have had less time has
+  one waiting. Each new next song is chosen by the same rule.
+- For as long as I have a song waiting, no guest is heard for more than forty minutes longer than I am.
+  One who began behind me, or hadn't arrived, may also catch up, by at most another forty.
 
-**Sharing the time**
-- A guest is charged for just what was heard of their songs, even one that's cut short, or corrected
-  to less than was heard. Their time changes in one other way: it may be raised when they add a song
-  with none waiting, as described above.
-- A guest with a song in the queue is never counted as more than forty minutes behind any other guest.
-- Beyond the two announced songs, no song is due to start while a guest who will have had less time
-  has one waiting. Each new next song is chosen by the same rule.
-- In the queue as it stands, a guest's songs beyond the announced two never take them more than twenty
-  minutes ahead of someone who is waiting. Lengthening songs once they're announced can make that forty.
-- For as long as I have a song waiting, no guest is heard for more than forty minutes longer than I
-  am, whatever anyone adds or corrects. A guest who began behind me, or hadn't arrived, may also catch
-  up, by at most another forty. A song counts as heard when it ends, going by the server's clock and
-  not by the speakers.
+**The queue keeps its word.**
+- The playing song plays until its length is up, and the next song stays next, unless their guest
+  withdraws them or a host takes them out. A pause skips and repeats nothing.
+- A request adds, removes or corrects just the songs that it should.
+- A vote moves only the songs of the guest whose song it's for, and changes nobody's time.
+- The steps that are worked out for an update turn the old order into the new one.
 
-**The queue**
-- The song that's playing plays on until its length is up or it's withdrawn. The next song stays next
-  until it begins to play, unless it's withdrawn. Each start time follows from the lengths before it.
-- A vote moves only the songs of the guest whose song it's for, and changes nobody's time. The same
-  holds when a guest's votes go because they leave, unless songs of theirs go too.
-- Adding, voting, withdrawing, leaving and the end of a song add or remove just the songs that they
-  should.
-- A correction gives one song the length that was asked for. It changes no other song, no vote and
-  nobody's time. The first two songs keep their places, and the first doesn't start again. Giving the
-  same length changes nothing.
+**Nobody acts for someone else.**
+- A connection speaks for a guest only after joining under a free name, or giving their token.
+- A guest's request leaves every other guest's songs, time, votes and token as they were, though their
+  songs may move. One that's refused changes nothing.
+- A guest's requests about songs are accepted exactly when they should be.
+- A guest who doesn't leave, and isn't banned, stays until an hour after their last connection dropped.
+- Only a connection that has given the key can pause, play, remove, ban or unban.
+- A banned name has no song or vote in the queue. Nobody can join under it, or from an address that
+  has joined under it.
+- No address joins under more names than the limit.
+- Neither the queue nor the reply to a guest's request or a host's command gives away another guest's
+  token, though `resume` shows whether a guess is right. How long a reply takes isn't covered.
 
-**The phones' copies**
-- No two songs have the same id, and no id is used again.
-- An update's `add`, `move` and `drop` steps turn the old order into the new, and a phone can take
-  each as it comes. The update has a line for each, in order. Comparing two queues gives an update
-  whenever the order, a length, a count of votes, the first start time or the pause differs.
-- That's as far as it goes. How the lines are spelled, the `votes`, `length` and `end` lines, the
-  whole queue after `clear` or `list`, and getting each update to each phone once and in order are
-  only tested.
-
-**A guest's requests, once they've been parsed**
-- A request acts for the guest that its own connection speaks for. It leaves every other guest's
-  songs, time, votes, token and connections as they were, though their songs may move.
-- A connection comes to speak for a guest only by joining under a free name, or by giving their token.
-  A token is 128 random bits. It's assumed, and not proved, that no two match and nobody can guess one.
-- No address joins under more names than the limit. Each join that's accepted counts its name against
-  its address, once and for good, and nothing else counts.
-- A request that's refused changes nothing. `resume`, `add`, `withdraw`, `length`, `vote`, `unvote` and
-  `leave` are accepted exactly when they should be. That a new name gets a seat if there's room is only
-  tested.
-- Only the guest who added a song can withdraw it or change its length. While it's in the queue, nobody
-  can join under their name or get their seat.
-- Once their songs have gone, a guest who has left can come back under their name, from an address
-  that has used it or has a name to spare, unless a ban bars it. They have the time that they had,
-  plus what was heard of their announced songs. The exception is if their seat has gone to a
-  newcomer, which needs all 200 to have been used.
-- A guest who doesn't ask to leave, and isn't banned, stays until an hour after their last connection
-  dropped.
-- Neither the queue nor the reply to a guest's request or a host's command gives away anyone else's
-  token, except that `resume` shows whether the one that it gave is right. How long a reply takes
-  isn't covered.
-
-**A host's commands, once they've been parsed**
-- A request makes its connection a host just if it gives the key, and only a host's command is
-  carried out. Nothing else begins or ends a pause or a ban.
-- No song reaches its end during a pause. `pause` and `play` change nobody's time and move no song.
-  No change skips or repeats a part of the first song, going by START and AT, and a new one starts at
-  its beginning. A guest whose song a command cuts short is charged for what was heard, with no pause.
-- `remove` takes just that song, and `ban` just that name's songs, votes and token. Other guests keep
-  theirs, and their time, and a new next song is chosen fairly. `unban` gives nothing back.
-- Any name that has joined can be banned, and until it's unbanned it has no song or vote in the queue.
-  A join gets `error banned` exactly when the connection isn't a guest's yet, and the name is banned,
-  or one that the address has joined under.
-
-That the server never gives the key away isn't a proof. The compiler keeps it private to src/main.stet,
-which reads it, and src/hosts.stet, which only says whether a given key matches.
+It's assumed that nobody can guess a token, which is 128 random bits, and that no two tokens or
+connections draw the same random number.
 
 ## What's only tested
-As well as what's named above: parsing, which text is refused, matching names and artists, ranking by
-votes, keeping artists apart, breaking ties, which spare seat a newcomer gets, which reason any other
-refusal gives, that an update has the fewest moves, the exact order after a `length`, a `remove` or a
-`ban`, that a repeated command or length sends no update, that the party is given the right time,
-address, key and limit on names, that each request reaches the party and its reply is sent, how much a
-slow phone has to read, that a new connection isn't a host, that songs end and absent guests leave
-promptly, and the pace and time limits on connections. Each connection is told apart by a random
-62-bit number, which is assumed to be its own.
-When a song ends, it's checked at run time that the clock hasn't gone back past its start.
+- **Reading requests.** Tests check how lines are parsed, which text is refused, which names and artists
+  match, and most of the reasons for a refusal.
+- **Choosing among fair orders.** They check ranking by votes, keeping artists apart and breaking ties.
+- **Seating a newcomer.** They check that a new name gets a seat if there's room, and which one.
+- **Keeping phones current.** They check how lines are spelled, that an update has the fewest moves,
+  that every phone gets its updates and replies in order, and how much a slow one has to read.
+- **Running the server.** They check that the party is given the right time, address, key and limit on
+  names, that a new connection isn't a host, that songs end and absent guests leave promptly, and that
+  the pace and the time limits hold.
 
-Random parties are played from request lines and checked against a plain model, reply by reply, and
-the whole server is run on a simulated network and a real one.
+Random parties are checked against a plain model, reply by reply, and the whole server is run on a
+simulated network and a real one.
 
-slow/largest_party.sh fills all 10,000 places. A change then takes about 10 ms, or 50 ms if every
-song has the same artist and length, and a ban two or three times that. Each address's names are kept for the
-whole party, and a join copies them, which takes about 3 ms once 30,000 addresses have joined. The script
-also runs slow phones on a full queue, as test/slow_phone.py does with 3,000 songs.
+Two more things aren't proofs. The host's key is kept private to src/main.stet and src/hosts.stet by the
+compiler. And whenever a song ends, it's checked that the clock hasn't gone back past its start.
 
 ## The source
+`stet prove --thorough` proves the claims, and `stet test --thorough --scripts` runs the tests. NOTES.md
+has the rules that a change must keep.
+
 - **order** puts songs in order, and **fairness** says what a fair order is.
 - **lineup** has the queue and the guests' times, **guests** has who is here, and **party** joins them.
+- **promises** says what a guest's request has to do, and **hosting** has what a host may do.
 - **addresses** keeps the names that each address has used, and **hosts** keeps the host's key.
-- **hosting** has what a host may do to the party.
+- **typed_text** says which names, artists and titles are accepted, and which are the same.
 - **listening** proves that a whole party is fair, and **secrecy** that tokens stay secret.
-- **moves** and **wire** turn a change into an update, which **state** keeps for the phones.
-- **talk** handles a connection, whose lines **requests** parses. **visible** compares what guests type.
+- **moves** and **wire** turn a change into an update, and **feed** keeps the latest updates.
+- **state** shares the party and the feed among the connections.
+- **talk** handles a connection. **requests** parses its lines, and **outbox** sends its replies and news.
+
+A module's tests are beside it. Those in src/scenes/ run the whole server on a simulated network, and
+the scripts in test/ run the built one. slow/largest_party.sh runs two of those with a full queue.

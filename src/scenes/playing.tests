@@ -1,7 +1,26 @@
 // The order that songs play in, and when each starts.
 import tasks
 import server/scenarios { wait }
-import ../main { join, listing, send, start_times, titles, with_server }
+import ../main { join, listed, listing, send, start_times, titles, with_server }
+
+test "the party in README.md goes as it's shown" with scenarios {
+  with_server(() => {
+    _ = join("ann")
+    expect send("ann", "add 600 Donna Summer | I Feel Love\n") == "ok 1\n"
+    expect send("ann", "add 166 ABBA | Waterloo\n") == "ok 2\n"
+    expect send("ann", "add 209 Queen | Don't Stop Me Now\n") == "ok 3\n"
+    _ = join("bob")
+    expect send("bob", "add 280 Blondie | Atomic\n") == "ok 4\n"
+    start = start_times()[0]
+    expect listed() == """
+      song 1 {start} ann 600 0 Donna Summer | I Feel Love
+      song 2 {start + 600_000} ann 166 0 ABBA | Waterloo
+      song 4 {start + 766_000} bob 280 0 Blondie | Atomic
+      song 3 {start + 1_046_000} ann 209 0 Queen | Don't Stop Me Now
+
+      """
+  })
+}
 
 test "songs play in a fair order, at the times that were expected" with scenarios {
   with_server(() => {
