@@ -49,8 +49,8 @@ newcomer takes over the seat of a guest who has left, and its time.
 - Nobody jumps their turn to keep artists apart, and the order looks back only one song.
 - Each guest has one vote for each song, including their own. Repeating a vote changes nothing.
 - A vote may shift start times, and may move other guests' songs later, when artists are parted afresh.
-- When a guest leaves, their votes go as if each were taken back. If songs of theirs go too, the rest
-  are ordered afresh.
+- When a guest leaves, only the songs of guests who lose a vote can move, unless songs of the one who
+  left go too. Then the rest are ordered afresh.
 - If a playing song is corrected to less than has been heard, phones show the new length, but the rest
   are ordered by what was heard.
 - A correction doesn't go back over a time that was raised, or a next song that was chosen, by the old
